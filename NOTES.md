@@ -1,0 +1,18 @@
+# Notes
+
+## Open questions about the spec
+- **May a level be skipped,** as when a box sits directly in a series? The spec says that every
+  component sits in all the levels above it, so here none may be. A catalog puts such boxes in an
+  untitled subseries, which also lets them go before, between or after the real ones.
+- **How many siblings must fit?** The spec says only "thousands of components". The 128 bits are
+  split 24, 20, 20, 32 and 32, from collection to folder. Changing that would change every stored key.
+
+## Rules that must always hold
+1. Sorting by key puts components in finding-aid order, and two places never share a key.
+2. Whatever is inside a component has a key in that component's range, and in no sibling's range.
+3. A newly inserted component sorts strictly between its two neighbors, after all that's inside the
+   earlier one, and inside their parent's range.
+4. Renumbering never changes the order of two components, and never gives two of them one key.
+5. Renumbering never moves a component out of its parent, and changes no key outside the range that
+   it reports.
+6. An insertion is never refused for lack of room while the parent has a number to spare.
