@@ -12,6 +12,8 @@ must terminate
 
 import u128 { U128 }
 
+part nesting
+
 // A component's depth is the size of its place, and its number is from 1 to max_number.
 pub table Level | depth: Int | max_number: Int {
   collection    | 1          | 0xff_ffff

@@ -13,3 +13,23 @@ pub proof fn keys_sort_in_finding_aid_order(a: Key, b: Key) {
   claim (a == b) == (a.place() == b.place())
   claim (a < b) == (a.bits.value() < b.bits.value())
 }
+
+pub proof fn a_range_holds_just_its_descendants(ancestor: Key, key: Key) {
+  claim ancestor.range().has(key) == ancestor.place().is_prefix_of(key.place())
+}
+
+pub proof fn a_range_lies_inside_its_parents(parent: Key, child: Key, key: Key) {
+  require child.parent() == parent, child.range().has(key)
+
+  claim parent < key and parent.range().has(key)
+
+  a_range_holds_just_its_descendants(parent, key)
+  a_range_holds_just_its_descendants(child, key)
+}
+
+pub proof fn sibling_ranges_are_apart(a: Key, b: Key, key: Key) {
+  require a.parent() == b.parent(), a < b
+
+  claim a.range().last < b.range().first
+  claim not (a.range().has(key) and b.range().has(key))
+}
