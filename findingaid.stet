@@ -11,8 +11,9 @@ must not panic
 must terminate
 
 import u128 { U128 }
+import ./numbering
 
-part nesting
+part nesting, insertion
 
 // A component's depth is the size of its place, and its number is from 1 to max_number.
 pub table Level | depth: Int | max_number: Int {
@@ -23,7 +24,12 @@ pub table Level | depth: Int | max_number: Int {
   folder        | 5          | 0xffff_ffff
 }
 
-pub type Problem = wrong_depth(Int) | number_out_of_range(Level, Int)
+pub type Problem =
+  | wrong_depth(Int)
+  | number_out_of_range(Level, Int)
+  | inside_folder(Key)
+  | not_a_child(Key)
+  | out_of_order(Key)
 
 Problem is Shown {
   fn text(self) -> Text {
@@ -31,6 +37,9 @@ Problem is Shown {
       :wrong_depth(depth) => "a place has 1 to 5 numbers, not {depth}"
       :number_out_of_range(level, number) =>
         "a {level.name} number is from 1 to {level.max_number}, not {number}"
+      :inside_folder(key) => "{key.place()} is a folder, so nothing can go inside it"
+      :not_a_child(key) => "{key.place()} isn't a child of the given parent"
+      :out_of_order(key) => "{key.place()} doesn't come after the sibling that's given before it"
     }
   }
 }

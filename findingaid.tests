@@ -56,3 +56,46 @@ test "a range holds a component and its descendants, and nothing else" {
     expect inside.map(key => key.place()) == [place] + outline(place)
   }
 }
+
+fn box(number: Int) -> Key { pack([7, 2, 1, number]) }
+
+test "a box that's found later goes halfway between its neighbors" {
+  expect between(pack([7, 2, 1]), box(10), box(20)) == box(15)
+  expect between(pack([7, 2, 1]), box(10), box(12)) == box(11)
+}
+
+test "a first child goes in the middle of its parent's range" {
+  expect between(none, none, none) == pack([0x80_0000])
+  expect between(pack([7]), none, none) == pack([7, 0x8_0000])
+  expect between(pack([7, 2, 1]), none, none) == box(0x8000_0000)
+}
+
+test "there's no room between consecutive numbers, or beyond the first and the last" {
+  subseries = pack([7, 2, 1])
+  expect between(subseries, box(10), box(11)) is none
+  expect between(subseries, none, box(1)) is none
+  expect between(subseries, box(0xffff_ffff), none) is none
+  expect between(subseries, none, box(2)) == box(1)
+  expect between(subseries, box(0xffff_fffe), none) == box(0xffff_ffff)
+}
+
+test "2,000 siblings can be added at each end before the room runs out" {
+  parent = each(none, some(pack([7])), some(pack([7, 2])), some(pack([7, 2, 1])), some(box(1)))
+  var first = between(parent, none, none), last = first
+  for _ in 0..2000 {
+    first = between(parent, none, first)
+    last = between(parent, last, none)
+    expect first is not none and last is not none
+  }
+}
+
+test "neighbors have to be the parent's children, in order" {
+  subseries = pack([7, 2, 1])
+  folder = pack([7, 2, 1, 10, 1])
+  expect between(subseries, box(20), box(10)) fails :out_of_order(_)
+  expect between(subseries, box(10), box(10)) fails :out_of_order(_)
+  expect between(subseries, folder, box(20)) fails :not_a_child(_)
+  expect between(subseries, box(10), pack([7, 2, 2, 20])) fails :not_a_child(_)
+  expect between(none, box(10), none) fails :not_a_child(_)
+  expect between(folder, none, none) fails :inside_folder(_)
+}

@@ -1,5 +1,5 @@
 // The laws that compare several keys. This file is only here for its proofs.
-import ./findingaid { Key }
+import ./findingaid { Key, between }
 
 // Finding-aid order: a component comes before its contents, and siblings go by their numbers.
 spec fn comes_before(a: [Int], b: [Int]) -> Bool {
@@ -32,4 +32,14 @@ pub proof fn sibling_ranges_are_apart(a: Key, b: Key, key: Key) {
 
   claim a.range().last < b.range().first
   claim not (a.range().has(key) and b.range().has(key))
+}
+
+// Nothing that's later put inside a new component can sort among its neighbors' contents, or
+// outside its parent.
+pub proof fn an_issued_key_has_a_range_to_itself(parent: Key?, left: Key?, right: Key?) {
+  claim if between(parent, left, right) returns some(key) {
+    (if left is some(neighbor) { neighbor.range().last < key })
+      and (if right is some(neighbor) { key.range().last < neighbor })
+      and (if parent is some(outer) { outer < key and key.range().last <= outer.range().last })
+  }
 }
