@@ -30,6 +30,7 @@ pub type Problem =
   | inside_folder(Key)
   | not_a_child(Key)
   | out_of_order(Key)
+  | too_many_siblings(Level)
 
 Problem is Shown {
   fn text(self) -> Text {
@@ -40,6 +41,8 @@ Problem is Shown {
       :inside_folder(key) => "{key.place()} is a folder, so nothing can go inside it"
       :not_a_child(key) => "{key.place()} isn't a child of the given parent"
       :out_of_order(key) => "{key.place()} doesn't come after the sibling that's given before it"
+      :too_many_siblings(level) =>
+        "the {level.name} level holds at most {level.max_number} siblings"
     }
   }
 }

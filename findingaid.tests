@@ -99,3 +99,14 @@ test "neighbors have to be the parent's children, in order" {
   expect between(none, box(10), none) fails :not_a_child(_)
   expect between(folder, none, none) fails :inside_folder(_)
 }
+
+test "a parent's first children are spread evenly through its range" {
+  expect first_keys(pack([7, 2, 1]), 3) == [box(0x4000_0000), box(0x8000_0000), box(0xc000_0000)]
+  expect first_keys(none, 1) == [pack([0x80_0000])]
+  expect first_keys(none, 0).is_empty()
+}
+
+test "first keys are refused where they can't fit" {
+  expect first_keys(pack([7]), 0x10_0000) fails :too_many_siblings(:series)
+  expect first_keys(pack([7, 2, 1, 10, 1]), 1) fails :inside_folder(_)
+}

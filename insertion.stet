@@ -2,6 +2,16 @@
 
 part of findingaid
 
+// Returns keys for all the children of a parent that has none yet, in order and evenly spaced.
+pub fn first_keys(parent: Key?, count: Size) -> List<Key> fails Problem {
+  claim succeeds == (can_have_children(parent) and count <= max_children(parent))
+  claim if succeeds { result.size == count and are_children(parent, result) }
+
+  family = Family.of(parent)
+  if count > family.level.max_number { fail :too_many_siblings(family.level) }
+  numbering.spread(0, family.limit(), count).map(number => family.child(number))
+}
+
 // Returns a key for a new child of parent, or none if its neighbors leave no room. Pass none for
 // the neighbor that a first or last child lacks. The neighbors have to be adjacent, or the key may
 // be one that a sibling between them has.
@@ -48,6 +58,17 @@ fn Family.number_of(self, key: Key) -> Int {
 }
 
 pub spec fn can_have_children(parent: Key?) -> Bool { parent?.level() != :folder }
+
+pub spec fn max_children(parent: Key?) -> Int {
+  Level.all.get(place_of(parent).size)?.max_number else 0
+}
+
+// Whether these are children of parent, in order and with no key twice.
+pub spec fn are_children(parent: Key?, keys: [Key]) -> Bool {
+  every i, key in keys {
+    key.parent() == parent and every j in 0..i { keys[j] < key }
+  }
+}
 
 pub spec fn are_neighbors(parent: Key?, left: Key?, right: Key?) -> Bool {
   can_have_children(parent)

@@ -18,3 +18,18 @@ pub fn pick(low: Int, high: Int, limit: Limit) -> Int? {
   if low == 0 and high < limit { return high - stride }
   low + half
 }
+
+// Returns count numbers that are evenly spaced between low and high.
+pub fn spread(low: Int, high: Int, count: Size) -> List<Int> {
+  require 0 <= low < high <= 1 << 32, count < high - low
+  claim result.size == count and ascends_between(result, low, high)
+
+  step = (high - low) / (count + 1)
+  List.filled_by(count, index => low + (index + 1) * step)
+}
+
+pub spec fn ascends_between(numbers: [Int], low: Int, high: Int) -> Bool {
+  every i, number in numbers {
+    low < number < high and every j in 0..i { numbers[j] < number }
+  }
+}
