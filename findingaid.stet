@@ -11,9 +11,9 @@ must not panic
 must terminate
 
 import u128 { U128 }
-import ./numbering
+import ./numbering { Window }
 
-part nesting, insertion
+part nesting, insertion, renumbering
 
 // A component's depth is the size of its place, and its number is from 1 to max_number.
 pub table Level | depth: Int | max_number: Int {
@@ -30,6 +30,7 @@ pub type Problem =
   | inside_folder(Key)
   | not_a_child(Key)
   | out_of_order(Key)
+  | no_such_position(Int)
   | too_many_siblings(Level)
 
 Problem is Shown {
@@ -41,6 +42,7 @@ Problem is Shown {
       :inside_folder(key) => "{key.place()} is a folder, so nothing can go inside it"
       :not_a_child(key) => "{key.place()} isn't a child of the given parent"
       :out_of_order(key) => "{key.place()} doesn't come after the sibling that's given before it"
+      :no_such_position(at) => "position {at} isn't from 0 to the number of siblings"
       :too_many_siblings(level) =>
         "the {level.name} level holds at most {level.max_number} siblings"
     }

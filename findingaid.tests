@@ -110,3 +110,37 @@ test "first keys are refused where they can't fit" {
   expect first_keys(pack([7]), 0x10_0000) fails :too_many_siblings(:series)
   expect first_keys(pack([7, 2, 1, 10, 1]), 1) fails :inside_folder(_)
 }
+
+fn boxes(numbers: [Int]) -> List<Key> { numbers.map(box) }
+
+fn insert_box(numbers: [Int], at: Int) -> Insertion { insert(pack([7, 2, 1]), boxes(numbers), at) }
+
+test "nothing is renumbered while there's room" {
+  expect insert_box([10, 11, 21], 2) is :fits(key) and key == box(16)
+  expect insert_box([], 0) is :fits(only) and only == box(0x8000_0000)
+}
+
+test "with no room, only the nearby siblings are spread out" {
+  :needs_renumbering(key, renumbering) =
+    insert_box([50, 100, 110, 111, 200, 300], 3) else panic("there was room")
+
+  expect key == box(150)
+  expect renumbering.start == 2
+  expect renumbering.moves.map(move => move.from) == boxes([110, 111])
+  expect renumbering.moves.map(move => move.to) == boxes([125, 175])
+  expect renumbering.range() == Range { first: box(101), last: pack([7, 2, 1, 199, 0xffff_ffff]) }
+}
+
+test "room is made before the first number and after the last" {
+  expect insert_box([1], 0) is :needs_renumbering(first, front) and first < front.moves[0].to
+  expect insert_box([0xffff_ffff], 1) is :needs_renumbering(last, back) and back.moves[0].to < last
+}
+
+test "an insertion needs the parent's children in order, and a position among them" {
+  expect insert_box([10, 30, 20], 0) fails :out_of_order(_)
+  expect insert_box([10, 20, 20], 0) fails :out_of_order(_)
+  expect insert_box([10, 20], -1) fails :no_such_position(-1)
+  expect insert_box([10, 20], 3) fails :no_such_position(3)
+  expect insert(pack([7, 2, 2]), boxes([10]), 0) fails :not_a_child(_)
+  expect insert(pack([7, 2, 1, 10, 1]), [], 0) fails :inside_folder(_)
+}

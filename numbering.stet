@@ -33,3 +33,49 @@ pub spec fn ascends_between(numbers: [Int], low: Int, high: Int) -> Bool {
     low < number < high and every j in 0..i { numbers[j] < number }
   }
 }
+
+// The siblings from start up to end, and the numbers of the two that lie just outside them.
+pub data Window { start: Size, end: Size, low: Int, high: Int }
+
+// Returns the siblings to spread out, so that one more fits at this position.
+//
+// The window doubles until it's roomy. Moving as few as possible would leave no gaps, and a run of
+// insertions at one spot would then move more siblings each time.
+pub fn window_around(numbers: [Int], at: Size, limit: Limit) -> Window {
+  require at <= numbers.size < limit - 1
+  proved require ascends_between(numbers, 0, limit)
+  claim result.start <= at <= result.end <= numbers.size
+  claim result.low == (numbers.get(result.start - 1) else 0)
+  claim result.high == (numbers.get(result.end) else limit)
+  claim result.end - result.start + 1 < result.high - result.low
+
+  var reach = 1
+  while reach < numbers.size {
+    decreases numbers.size - reach
+
+    start = max(at - reach, 0)
+    end = min(at + reach, numbers.size)
+    low = numbers.get(start - 1) else 0
+    high = numbers.get(end) else limit
+    count = end - start + 1
+    if (high - low) / (count + 1) >= wanted_step(count, numbers.size + 1, limit) {
+      return Window { start, end, low, high }
+    }
+
+    reach *= 2
+  }
+
+  Window { start: 0, end: numbers.size, low: 0, high: limit }
+}
+
+// How far apart a window's count siblings have to end up, out of a total under their parent.
+//
+// A larger window has to be roomier, so that the smaller ones inside it take a while to fill. The
+// step never has to reach the parent's average, which only renumbering them all might give.
+fn wanted_step(count: Int, total: Int, limit: Limit) -> Int {
+  require 1 <= count <= total < limit
+  claim 1 <= result <= count
+
+  share_of_average = limit * count.bit_width() / (total * (total.bit_width() + 1))
+  share_of_average.clamp(1, count)
+}

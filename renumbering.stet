@@ -1,0 +1,96 @@
+// Makes room for a component whose neighbors leave none.
+
+part of findingaid
+
+// The new component's key. If it comes with a renumbering, it's only right once that's applied.
+pub type Insertion = fits(Key) | needs_renumbering(Key, Renumbering)
+
+pub data Move { from: Key, to: Key }
+
+// New keys for a run of siblings. moves[0] is for the sibling at position start, and so on, and a
+// sibling may happen to keep its key.
+pub type Renumbering {
+  pub readonly start: Size,
+  pub readonly moves: List<Move>,
+  // The lowest and the highest key that one of these siblings may have, before or after.
+  lowest: Key,
+  highest: Key,
+}
+  claim @lowest.parent() == @highest.parent()
+  claim every move in @moves { @spans(move.from) and @spans(move.to) }
+  claim every i, move in @moves {
+    every j in 0..i { @moves[j].from < move.from and @moves[j].to < move.to }
+  }
+
+// Finds a key for a new child of parent, which will be at position at among its siblings. siblings
+// has the keys of all the parent's children, in order.
+pub fn insert(parent: Key?, siblings: [Key], at: Int) -> Insertion fails Problem {
+  spec left = siblings.get(at - 1)
+  spec right = siblings.get(at)
+
+  claim succeeds
+    == (are_children(parent, siblings) and 0 <= at <= siblings.size < max_children(parent))
+
+  claim if succeeds and result is :fits(key) { fits_between(key, parent, left, right) }
+  claim if succeeds and result is :needs_renumbering(key, renumbering) {
+    renumbering.makes_room(parent, siblings, at, key)
+      and every other: Key { not fits_between(other, parent, left, right) }
+  }
+
+  family = Family.of(parent)
+  numbers = family.numbers_of(siblings)
+  if not 0 <= at <= siblings.size { fail :no_such_position(at) }
+  if siblings.size >= family.level.max_number { fail :too_many_siblings(family.level) }
+  if between(parent, siblings.get(at - 1), siblings.get(at)) is some(key) { return :fits(key) }
+
+  Window { start, end, low, high } = numbering.window_around(numbers, at, family.limit())
+  fresh = numbering.spread(low, high, end - start + 1)
+  moves = List.filled_by(end - start, index => Move {
+    from: siblings[start + index],
+    to: family.child(fresh[if start + index < at { index } else { index + 1 }]),
+  })
+
+  lowest = family.child(low + 1)
+  highest = family.child(high - 1)
+  :needs_renumbering(family.child(fresh[at - start]), Renumbering { start, moves, lowest, highest })
+}
+
+fn Family.numbers_of(self, siblings: [Key]) -> List<Int> {
+  claim succeeds == are_children(@parent, siblings)
+  claim if succeeds {
+    result.size == siblings.size and numbering.ascends_between(result, 0, @limit())
+  }
+
+  claim if succeeds {
+    every i, key in siblings { result[i] == key.number() }
+  }
+
+  var numbers = List<Int>()
+  for key in siblings {
+    number = @number_of(key)
+    if numbers.last() is some(previous) and number <= previous { fail Problem.out_of_order(key) }
+    numbers.push(number)
+  }
+
+  numbers
+}
+
+// Returns the range that has every key that changes, both before and after.
+pub fn Renumbering.range(self) -> Range { Range { first: @lowest, last: @highest.range().last } }
+
+spec fn Renumbering.spans(self, key: Key) -> Bool {
+  key.parent() == @lowest.parent() and @lowest <= key <= @highest
+}
+
+// Whether this moves just the siblings in its range, and leaves key between the two around at.
+pub spec fn Renumbering.makes_room(self, parent: Key?, siblings: [Key], at: Int, key: Key) -> Bool {
+  @start <= at <= @start + @moves.size <= siblings.size
+    and key.parent() == parent
+    and @spans(key)
+    and (every i, move in @moves {
+      move.from == siblings[@start + i]
+        and if @start + i < at { move.to < key } else { key < move.to }
+    })
+    and (every i in 0..@start { siblings[i] < @lowest })
+    and (every i in @start + @moves.size..siblings.size { @highest < siblings[i] })
+}
