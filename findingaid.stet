@@ -32,6 +32,7 @@ pub type Problem =
   | out_of_order(Key)
   | no_such_position(Int)
   | too_many_siblings(Level)
+  | unlisted_sibling(Key)
 
 Problem is Shown {
   fn text(self) -> Text {
@@ -45,6 +46,8 @@ Problem is Shown {
       :no_such_position(at) => "position {at} isn't from 0 to the number of siblings"
       :too_many_siblings(level) =>
         "the {level.name} level holds at most {level.max_number} siblings"
+      :unlisted_sibling(key) =>
+        "{key.place()} is in the renumbered range, but not under any of the given siblings"
     }
   }
 }

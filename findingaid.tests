@@ -144,3 +144,23 @@ test "an insertion needs the parent's children in order, and a position among th
   expect insert(pack([7, 2, 2]), boxes([10]), 0) fails :not_a_child(_)
   expect insert(pack([7, 2, 1, 10, 1]), [], 0) fails :inside_folder(_)
 }
+
+test "folders follow their box, and keys outside the range stay as they are" {
+  :needs_renumbering(_, renumbering) =
+    insert_box([100, 110, 111, 200], 2) else panic("there was room")
+
+  expect renumbering.new_key(box(110)) == box(125)
+  expect renumbering.new_key(pack([7, 2, 1, 110, 0xffff_ffff])).place()[3..] == [125, 0xffff_ffff]
+  expect renumbering.new_key(pack([7, 2, 1, 111, 4])) == pack([7, 2, 1, 175, 4])
+
+  outside = each(pack([7, 2, 1]), pack([7, 2, 1, 100, 9]), box(200), pack([7, 2, 2, 110]))
+  expect renumbering.new_key(outside) == outside
+}
+
+test "a folder whose box wasn't listed isn't left to land in another box" {
+  :needs_renumbering(_, renumbering) =
+    insert_box([100, 110, 111, 200], 2) else panic("there was room")
+
+  stray = pack([7, 2, 1, each(101, 109, 125, 199), 1])
+  expect renumbering.new_key(stray) fails :unlisted_sibling(_)
+}

@@ -1,5 +1,5 @@
 // The laws that compare several keys. This file is only here for its proofs.
-import ./findingaid { Key, between }
+import ./findingaid { Key, Move, Renumbering, between, insert, is_carried }
 
 // Finding-aid order: a component comes before its contents, and siblings go by their numbers.
 spec fn comes_before(a: [Int], b: [Int]) -> Bool {
@@ -41,5 +41,142 @@ pub proof fn an_issued_key_has_a_range_to_itself(parent: Key?, left: Key?, right
     (if left is some(neighbor) { neighbor.range().last < key })
       and (if right is some(neighbor) { key.range().last < neighbor })
       and (if parent is some(outer) { outer < key and key.range().last <= outer.range().last })
+  }
+}
+
+// This covers keys that don't move too, and so no two keys ever become one.
+pub proof fn renumbering_keeps_the_order(renumbering: Renumbering, a: Key, b: Key) {
+  claim if renumbering.new_key(a) returns new_a and renumbering.new_key(b) returns new_b {
+    (new_a < new_b) == (a < b)
+  }
+
+  if renumbering.move_over(a) is some(one) and renumbering.move_over(b) is some(other) {
+    prove one.from.parent() == other.from.parent() and one.to.parent() == other.to.parent()
+    prove one == other
+      or (one.from < other.from and one.to < other.to)
+      or (other.from < one.from and other.to < one.to)
+    if one.from < other.from {
+      sibling_ranges_are_apart(one.from, other.from, a)
+      sibling_ranges_are_apart(one.to, other.to, a)
+    } else if other.from < one.from {
+      sibling_ranges_are_apart(other.from, one.from, a)
+      sibling_ranges_are_apart(other.to, one.to, a)
+    }
+  }
+}
+
+pub proof fn renumbering_stays_in_its_range(renumbering: Renumbering, key: Key) {
+  claim if renumbering.new_key(key) returns new_key {
+    new_key == key or (renumbering.range().has(key) and renumbering.range().has(new_key))
+  }
+}
+
+pub proof fn renumbering_keeps_each_parent(renumbering: Renumbering, key: Key) {
+  claim if renumbering.new_key(key) returns new_key {
+    new_key.level() == key.level()
+      and if key.parent() is some(parent) { new_key.parent() == renumbering.new_key(parent) }
+  }
+
+  parent = key.parent() else return
+  if not renumbering.range().has(key) {
+    prove not renumbering.range().has(parent)
+  } else if renumbering.move_over(key) is some(move) {
+    if key == move.from {
+      prove renumbering.new_key(key) == move.to
+      prove move.to.parent() == parent and not renumbering.range().has(parent)
+    } else {
+      a_range_holds_its_descendants_parents(move.from, key, parent)
+      prove is_carried(parent, move, renumbering.new_key(parent))
+      carrying_keeps_the_parent(
+        move,
+        key,
+        parent,
+        renumbering.new_key(key),
+        renumbering.new_key(parent),
+      )
+    }
+  }
+}
+
+proof fn a_range_holds_its_descendants_parents(ancestor: Key, key: Key, parent: Key) {
+  require ancestor.range().has(key), key != ancestor, key.parent() == parent
+
+  claim ancestor.range().has(parent)
+}
+
+proof fn carrying_keeps_the_parent(
+  move: Move,
+  key: Key,
+  parent: Key,
+  new_key: Key,
+  new_parent: Key,
+) {
+  require key.parent() == parent,
+    is_carried(key, move, new_key),
+    is_carried(parent, move, new_parent)
+
+  claim new_key.parent() == new_parent
+}
+
+// Each sibling and descendant gets a key, on the same side of the new component's range as the
+// sibling is of its position.
+pub proof fn a_renumbered_insertion_lands_at_its_position(
+  parent: Key?,
+  siblings: [Key],
+  at: Int,
+  index: Int,
+  old_key: Key,
+) {
+  require 0 <= index < siblings.size, siblings[index].range().has(old_key)
+
+  claim if insert(parent, siblings, at) returns :needs_renumbering(key, renumbering) {
+    if index < at {
+      renumbering.new_key(old_key) < key
+    } else {
+      key.range().last < renumbering.new_key(old_key)
+    }
+  } by {
+    if insert(parent, siblings, at) returns :needs_renumbering(key, renumbering) {
+      lands_on_its_side(renumbering, parent, siblings, at, key, index, old_key)
+    }
+  }
+}
+
+proof fn lands_on_its_side(
+  renumbering: Renumbering,
+  parent: Key?,
+  siblings: [Key],
+  at: Int,
+  key: Key,
+  index: Int,
+  old_key: Key,
+) {
+  require renumbering.makes_room(parent, siblings, at, key)
+  require 0 <= index < siblings.size,
+    siblings[index].range().has(old_key),
+    siblings[index].parent() == parent
+
+  claim if index < at {
+    renumbering.new_key(old_key) < key
+  } else {
+    key.range().last < renumbering.new_key(old_key)
+  }
+
+  sibling = siblings[index]
+  if renumbering.moves.get(index - renumbering.start) is some(move) {
+    prove move.from == sibling and move.to.parent() == parent
+    prove move.to.range().has(renumbering.new_key(old_key))
+    if index < at {
+      sibling_ranges_are_apart(move.to, key, key)
+    } else {
+      sibling_ranges_are_apart(key, move.to, key)
+    }
+  } else {
+    prove not renumbering.range().has(old_key)
+    if index < at {
+      sibling_ranges_are_apart(sibling, key, key)
+    } else {
+      sibling_ranges_are_apart(key, sibling, key)
+    }
   }
 }

@@ -78,6 +78,55 @@ fn Family.numbers_of(self, siblings: [Key]) -> List<Int> {
 // Returns the range that has every key that changes, both before and after.
 pub fn Renumbering.range(self) -> Range { Range { first: @lowest, last: @highest.range().last } }
 
+// Returns what any key from before the renumbering becomes, so that descendants follow their
+// sibling. It fails for a key in the range that's under none of the siblings, as when a box was
+// deleted and its folders weren't. Leaving that key alone could put it inside some other box.
+pub fn Renumbering.new_key(self, key: Key) -> Key fails Problem {
+  claim fails == (@range().has(key) and every move in @moves { not move.from.range().has(key) })
+  claim if succeeds {
+    if @range().has(key) { @range().has(result) } else { result == key }
+  }
+
+  claim every move in @moves {
+    if move.from.range().has(key) { succeeds and is_carried(key, move, result) }
+  }
+
+  if not @range().has(key) { return key }
+
+  move = @move_over(key) else fail :unlisted_sibling(key)
+  move.carry(key)
+}
+
+// Returns the move of the sibling that key belongs to.
+internal fn Renumbering.move_over(self, key: Key) -> Move? {
+  claim if result is some(move) { @moves.has(move) and move.from.range().has(key) }
+  claim every move in @moves {
+    if move.from.range().has(key) { result == move }
+  }
+
+  prove every i, move in @moves {
+    every j in 0..i { @moves[j].from.range().last < move.from }
+  }
+
+  index = @moves.partition_point(move => move.from <= key)
+  move = try @moves.get(index - 1)
+  if move.from.range().has(key) { move } else { none }
+}
+
+fn Move.carry(self, key: Key) -> Key {
+  proved require @from.parent() == @to.parent(), @from.range().has(key)
+  claim is_carried(key, self, result)
+
+  Key { bits: with_digit(key.bits, @to.level(), @to.number()) }
+}
+
+// Whether after is at the same spot in the sibling's new range as before was in its old one.
+pub spec fn is_carried(before: Key, move: Move, after: Key) -> Bool {
+  after.bits.value() - move.to.bits.value() == before.bits.value() - move.from.bits.value()
+    and after.level() == before.level()
+    and move.to.range().has(after)
+}
+
 spec fn Renumbering.spans(self, key: Key) -> Bool {
   key.parent() == @lowest.parent() and @lowest <= key <= @highest
 }
