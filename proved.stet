@@ -23,7 +23,6 @@ pub proof fn a_range_lies_inside_its_parents(parent: Key, child: Key, key: Key) 
 
   claim parent < key and parent.range().has(key)
 
-  a_range_holds_just_its_descendants(parent, key)
   a_range_holds_just_its_descendants(child, key)
 }
 
@@ -173,10 +172,6 @@ proof fn lands_on_its_side(
     }
   } else {
     prove not renumbering.range().has(old_key)
-    if index < at {
-      sibling_ranges_are_apart(sibling, key, key)
-    } else {
-      sibling_ranges_are_apart(key, sibling, key)
-    }
+    if index >= at { sibling_ranges_are_apart(key, sibling, key) }
   }
 }
