@@ -1,0 +1,95 @@
+// Tries the package on large finding aids, and prints how long each job took.
+import findingaid { Key, first_keys, insert, pack }
+import random
+
+data Wrong { what: Text }
+
+Wrong is Shown {
+  fn text(self) -> Text { @what }
+}
+
+fn ensure(holds: Bool, what: Str) {
+  if not holds { fail Wrong { what } }
+}
+
+// Adds a sibling, and returns how many of the others were renumbered.
+fn add(parent: Key, edit siblings: List<Key>, at: Int) -> Int {
+  match insert(parent, siblings, at) {
+    :fits(key) => {
+      siblings.insert(at, key)
+      0
+    }
+    :needs_renumbering(key, renumbering) => {
+      for index, move in renumbering.moves { siblings[renumbering.start + index] = move.to }
+      siblings.insert(at, key)
+      renumbering.moves.size
+    }
+  }
+}
+
+fn add_descendants(parent: Key?, edit keys: List<Key>) {
+  // allow(may-not-terminate): Each call is a level deeper, and folders are the last.
+  for key in first_keys(parent, 16) {
+    keys.push(key)
+    if key.level() != :folder { add_descendants(key, edit keys) }
+  }
+}
+
+fn sort_a_million() {
+  var in_order = List<Key>()
+  add_descendants(none, edit in_order)
+  var keys = copy in_order, rng = random.new(1)
+  rng.shuffle(edit keys)
+
+  started = Clock.monotonic()
+  keys.sort()
+  Console.print("sorted {keys.size} keys in {Clock.monotonic() - started}")
+  ensure(keys == in_order, "the keys sorted out of order")
+}
+
+type Spot = front | second | middle | back | anywhere
+
+// Siblings that are moved are rows that a catalog has to rewrite, so this limits their number.
+fn insert_repeatedly(parent: Key, spot: Spot) {
+  count = 10_000
+  started = Clock.monotonic()
+  var siblings = List<Key>(), moved = 0, rng = random.new(1)
+  for size in 0..count {
+    at = match spot {
+      :front => 0
+      :second => min(size, 1)
+      :middle => size / 2
+      :back => size
+      :anywhere => rng.below(size + 1)
+    }
+
+    moved += add(parent, edit siblings, at)
+  }
+
+  job = "{count} insertions in a {parent.level().name} ({spot.name})"
+  Console.print("{job} moved {moved} siblings, in {Clock.monotonic() - started}")
+  ensure(siblings.is_sorted() and Set.of(siblings).size == count, "{job} lost their order")
+  ensure(moved <= 50 * count, "{job} moved too many siblings")
+}
+
+// The one free number is at the far end, so every series has to move.
+fn fill_a_collection() {
+  collection = pack([7])
+  var series = first_keys(collection, 0xf_fffe)
+  started = Clock.monotonic()
+  moved = add(collection, edit series, 0)
+  Console.print("renumbered {moved} series in {Clock.monotonic() - started}")
+  ensure(series == first_keys(collection, 0xf_ffff), "the last free number wasn't used")
+
+  _ = insert(collection, series, 0) catch :too_many_siblings(:series) { return }
+  fail Wrong { what: "a full collection took another series" }
+}
+
+fn main() {
+  sort_a_million()
+  for parent in [pack([7]), pack([7, 2, 1])] {
+    for spot in Spot.all { insert_repeatedly(parent, spot) }
+  }
+
+  fill_a_collection()
+}
