@@ -33,6 +33,7 @@ pub fn Key.parent(self) -> Key? {
 // Returns the last number of this key's place, which orders it among its siblings.
 pub fn Key.number(self) -> Int {
   claim 1 <= result <= @level().max_number
+  claim result == @place().last()
 
   unpack(@bits)[Int(@level())]
 }

@@ -1,4 +1,8 @@
 // The laws that compare several keys. This file is only here for its proofs.
+
+// The same line in findingaid.stet doesn't reach this file.
+must be proved
+
 import ./findingaid { Key, Move, Renumbering, between, insert, is_carried }
 
 // Finding-aid order: a component comes before its contents, and siblings go by their numbers.
