@@ -1,4 +1,103 @@
 # findingaid
 
 A Stet package that packs a component's place in a finding aid (collection, series, subseries, box
-and folder) into one 128-bit key, which sorts as a plain number.
+and folder) into one 128-bit key, which sorts as a plain number. It issues keys for components that
+turn up later, and renumbers their neighbors when there's no room.
+
+Add it to your project with `stet add PATH/TO/THIS/FOLDER archives/findingaid`, and then:
+
+```stet
+import archives/findingaid { Key, insert, pack }
+
+fn main() {
+  subseries = pack([7, 2, 1])  // Collection 7, series 2, subseries 1.
+  boxes = [pack([7, 2, 1, 1]), pack([7, 2, 1, 2])]
+  folder = pack([7, 2, 1, 2, 5])
+  var keys: List<Key> = [folder, subseries, boxes[1], boxes[0]]
+
+  // A box turns up that belongs at position 1, between those two.
+  match insert(subseries, boxes, 1) {
+    :fits(key) => keys.push(key)
+    :needs_renumbering(key, renumbering) => {
+      keys = keys.map(stored => renumbering.new_key(stored))
+      keys.push(key)
+    }
+  }
+
+  for key in keys.sorted() { Console.print("{key} {key.level().name}") }
+}
+```
+
+```text
+00000700002000010000000000000000 subseries
+00000700002000014000000000000000 box
+00000700002000018000000000000000 box
+0000070000200001c000000000000000 box
+0000070000200001c000000000000005 folder
+```
+
+[demo/main.stet](demo/main.stet) is a small catalog to start from.
+
+## Calls
+
+| Call | What it does |
+|-|-|
+| `pack(place)` | Returns the key of a place, which is 1 to 5 numbers from the collection's down. |
+| `first_keys(parent, count)` | Returns evenly spaced keys for a parent that has no children yet. These leave room for insertions, where packing 1, 2, 3 leaves none. |
+| `insert(parent, siblings, at)` | Returns a key for a new child, with a renumbering if it needs one. `siblings` is all the parent's children, in order. It takes time in proportion to their number. |
+| `between(parent, left, right)` | Returns a key between two adjacent siblings in constant time, or none if there's no room, and then `insert` makes some. Pass `none` for a missing neighbor. |
+| `renumbering.start`, `.moves` | The position of the first sibling to renumber, and the old and new key of each. |
+| `renumbering.range()` | The range of keys to rewrite, which includes those siblings' descendants. |
+| `renumbering.new_key(key)` | Returns what a key becomes. It fails for one in the range that's under none of the siblings. |
+| `key.range()` | The `first` and `last` key of a component and all its descendants. `has(key)` tests one. |
+| `key.place()`, `.level()`, `.number()`, `.parent()` | Take a key apart. |
+| `key.bits`, `Key.from_bits(bits)` | Convert a key to and from a `U128`. |
+| `"{key}"`, `Key.read(text)` | Convert it to and from 32 hexadecimal digits, which JSON uses too. |
+
+A collection's parent is `none`. Bad input fails with a `Problem` that says what was wrong.
+
+| Level | Bits, highest first | Numbers |
+|-|-|-|
+| collection | 24 | 1 to 16,777,215 |
+| series | 20 | 1 to 1,048,575 |
+| subseries | 20 | 1 to 1,048,575 |
+| box | 32 | 1 to 4,294,967,295 |
+| folder | 32 | 1 to 4,294,967,295 |
+
+## Keeping keys in a catalog
+
+- **A key isn't an id or a label.** Renumbering changes keys and their numbers, and a removed
+  component's key may be issued again. Keep your own id, and the "Box 2" on the shelf, beside it.
+- **No level is skipped.** Put boxes that sit directly in a series in an untitled subseries.
+- **Store the text, or `key.bits.be_bytes()`.** Both sort as the keys do, byte by byte.
+- **Insert in one transaction,** from reading the siblings to saving the key. The package keeps no
+  state, so two writers who pass the same neighbors get the same key.
+- **Renumber each stored key in the range exactly once, and then add the new one.** Work out all the
+  new keys before you write any. One row's new key may be another's old one, so defer a unique index.
+
+Sorting 1.1 million keys took about 0.1 s. A renumbering spreads out more siblings than it has to, so
+that the next one is further off. Over 10,000 insertions at one spot, that came to about 7 moves an
+insertion for boxes, and 21 for series.
+
+## What's proved
+
+- Comparing two keys gives the same answer as comparing their places, or their bits as numbers. Each
+  place within the limits has a key of its own, which gives that place back.
+- A component's range holds its own key and its descendants', and no others. It lies inside its
+  parent's range, and doesn't overlap a sibling's.
+- An issued key is a child of the given parent, and lies strictly between its neighbors. Its whole
+  range is inside the parent's, and clear of theirs. `first_keys` gives distinct children, in order.
+- `between` finds a key whenever there is one, and `insert` renumbers only when there isn't. Given a
+  parent's children in order and a position among them, `insert` fails only if the parent is a folder
+  or has used every number.
+- A renumbering keeps the order of any two keys that it accepts, whether or not they move. It keeps
+  each under the same parent, and changes none outside its range. It accepts all the given siblings
+  and their descendants, and leaves each on the right side of the new key.
+- No call panics or loops forever.
+
+## What's only tested
+
+- The limits and the layout in the table above.
+- That a key's text reads back, and that its text and its bytes sort as it does.
+- How keys are spaced, how few siblings a renumbering moves, and which problem a refusal names.
+- Long runs of insertions and removals, which are compared with a plain outline.
