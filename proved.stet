@@ -27,6 +27,7 @@ pub proof fn a_range_lies_inside_its_parents(parent: Key, child: Key, key: Key) 
 
   claim parent < key and parent.range().has(key)
 
+  // The key's place begins with the child's, and so with the parent's.
   a_range_holds_just_its_descendants(child, key)
 }
 
@@ -176,6 +177,5 @@ proof fn lands_on_its_side(
     }
   } else {
     prove not renumbering.range().has(old_key)
-    if index >= at { sibling_ranges_are_apart(key, sibling, key) }
   }
 }

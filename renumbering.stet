@@ -52,6 +52,13 @@ pub fn insert(parent: Key?, siblings: [Key], at: Int) -> Insertion fails Problem
 
   lowest = family.child(low + 1)
   highest = family.child(high - 1)
+
+  // The window's siblings lie between the two that are just outside it.
+  prove every i in start..end { low < siblings[i].number() < high }
+  prove every i in start..end {
+    siblings[i].parent() == parent and lowest <= siblings[i] <= highest
+  }
+
   :needs_renumbering(family.child(fresh[at - start]), Renumbering { start, moves, lowest, highest })
 }
 
