@@ -106,6 +106,19 @@ test "a parent's first children are spread evenly through its range" {
   expect first_keys(none, 0).is_empty()
 }
 
+test "first keys are a whole step apart, and the last gap gets what's left over" {
+  (parent, count, step) = each(
+    (none, 21, 762_600),
+    (some(pack([7])), 10_000, 104),
+    (some(pack([7, 2])), 1000, 1047),
+    (some(pack([7, 2, 1])), 5000, 858_821),
+    (some(box(1)), 300, 14_268_994),
+  )
+
+  numbers = first_keys(parent, count).map(key => key.number())
+  expect numbers == List.filled_by(count, index => (index + 1) * step)
+}
+
 test "first keys are refused where they can't fit" {
   expect first_keys(pack([7]), 0x10_0000) fails :too_many_siblings(:series)
   expect first_keys(pack([7, 2, 1, 10, 1]), 1) fails :inside_folder(_)

@@ -6,6 +6,11 @@ part of findingaid
 pub fn first_keys(parent: Key?, count: Size) -> List<Key> fails Problem {
   claim succeeds == (can_have_children(parent) and count <= max_children(parent))
   claim if succeeds { result.size == count and are_children(parent, result) }
+  claim if succeeds {
+    every i, key in result {
+      key.number() == (i + 1) * ((max_children(parent) + 1) / (count + 1))
+    }
+  }
 
   family = Family.of(parent)
   if count > family.level.max_number { fail :too_many_siblings(family.level) }

@@ -19,10 +19,12 @@ pub fn pick(low: Int, high: Int, limit: Limit) -> Int? {
   low + half
 }
 
-// Returns count numbers that are evenly spaced between low and high.
+// Returns count numbers that are evenly spaced between low and high. The gap after the last one
+// also gets whatever doesn't divide evenly.
 pub fn spread(low: Int, high: Int, count: Size) -> List<Int> {
   require 0 <= low < high <= 1 << 32, count < high - low
   claim result.size == count and ascends_between(result, low, high)
+  claim every i, number in result { number == low + (i + 1) * ((high - low) / (count + 1)) }
 
   step = (high - low) / (count + 1)
   List.filled_by(count, index => low + (index + 1) * step)

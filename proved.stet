@@ -3,7 +3,9 @@
 // The same line in findingaid.stet doesn't reach this file.
 must be proved
 
-import ./findingaid { Key, Move, Renumbering, between, insert, is_carried }
+import ./findingaid {
+  Key, Move, Renumbering, between, first_keys, insert, is_carried, max_children,
+}
 
 // Finding-aid order: a component comes before its contents, and siblings go by their numbers.
 spec fn comes_before(a: [Int], b: [Int]) -> Bool {
@@ -46,6 +48,15 @@ pub proof fn an_issued_key_has_a_range_to_itself(parent: Key?, left: Key?, right
       and (if right is some(neighbor) { key.range().last < neighbor })
       and (if parent is some(outer) { outer < key and key.range().last <= outer.range().last })
   }
+}
+
+// A gap at each of count + 1 positions takes 2 * count + 1 numbers, so no spacing could do this for
+// a larger count.
+pub proof fn first_keys_leave_room_at_every_position(parent: Key?, count: Size, at: Int) {
+  require 2 * count < max_children(parent), 0 <= at <= count
+
+  claim between(parent, first_keys(parent, count).get(at - 1), first_keys(parent, count).get(at))
+    is not none
 }
 
 // This covers keys that don't move too, and so no two keys ever become one.

@@ -1,5 +1,5 @@
 // Tries the package on large finding aids, and prints how long each job took.
-import findingaid { Key, first_keys, insert, pack }
+import findingaid { Key, between, first_keys, insert, pack }
 import random
 
 data Wrong { what: Text }
@@ -72,6 +72,16 @@ fn insert_repeatedly(parent: Key, spot: Spot) {
   ensure(moved <= 50 * count, "{job} moved too many siblings")
 }
 
+// Half of a collection's numbers is the most that can leave a gap on both sides of each series.
+fn half_fill_a_collection() {
+  collection = pack([7])
+  series = first_keys(collection, 0x7_ffff)
+  for at in 0..=series.size {
+    key = between(collection, series.get(at - 1), series.get(at))
+    ensure(key is not none, "the first keys left no room at {at}")
+  }
+}
+
 // The one free number is at the far end, so every series has to move.
 fn fill_a_collection() {
   collection = pack([7])
@@ -91,5 +101,6 @@ fn main() {
     for spot in Spot.all { insert_repeatedly(parent, spot) }
   }
 
+  half_fill_a_collection()
   fill_a_collection()
 }
