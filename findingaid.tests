@@ -62,6 +62,8 @@ fn box(number: Int) -> Key { pack([7, 2, 1, number]) }
 test "a box that's found later goes halfway between its neighbors" {
   expect between(pack([7, 2, 1]), box(10), box(20)) == box(15)
   expect between(pack([7, 2, 1]), box(10), box(12)) == box(11)
+  expect between(pack([7, 2, 1]), box(10), box(15)) == box(12)
+  expect between(pack([7, 2, 1]), box(1), box(0xffff_ffff)) == box(0x8000_0000)
 }
 
 test "a first child goes in the middle of its parent's range" {
@@ -77,6 +79,25 @@ test "there's no room between consecutive numbers, or beyond the first and the l
   expect between(subseries, box(0xffff_ffff), none) is none
   expect between(subseries, none, box(2)) == box(1)
   expect between(subseries, box(0xffff_fffe), none) == box(0xffff_ffff)
+}
+
+test "a key at either end goes a stride from its neighbor, or halfway to the end if that's nearer" {
+  (above, stride, limit) = each(
+    (List<Int>(), 256, 0x100_0000),
+    ([7], 256, 0x10_0000),
+    ([7, 2], 256, 0x10_0000),
+    ([7, 2, 1], 65_536, 0x1_0000_0000),
+    ([7, 2, 1, 14], 65_536, 0x1_0000_0000),
+  )
+
+  (room, step) = each((500_000, stride), (2 * stride, stride), (2 * stride - 1, stride - 1), (7, 3))
+  first = pack(above + [room])
+  last = pack(above + [limit - room])
+  parent = first.parent()
+  expect between(parent, none, first) == pack(above + [room - step])
+  expect between(parent, last, none) == pack(above + [limit - room + step])
+  expect insert(parent, [first, last], 0) is :fits(front) and front.number() == room - step
+  expect insert(parent, [first, last], 2) is :fits(back) and back.number() == limit - room + step
 }
 
 test "2,000 siblings can be added at each end before the room runs out" {

@@ -4,7 +4,7 @@
 must be proved
 
 import ./findingaid {
-  Key, Move, Renumbering, between, first_keys, insert, is_carried, max_children,
+  Key, Level, Move, Renumbering, between, first_keys, insert, is_carried, max_children,
 }
 
 // Finding-aid order: a component comes before its contents, and siblings go by their numbers.
@@ -47,6 +47,31 @@ pub proof fn an_issued_key_has_a_range_to_itself(parent: Key?, left: Key?, right
     (if left is some(neighbor) { neighbor.range().last < key })
       and (if right is some(neighbor) { key.range().last < neighbor })
       and (if parent is some(outer) { outer < key and key.range().last <= outer.range().last })
+  }
+}
+
+// The strides are written out again here, so that a slip in the code's can't change these too.
+spec fn stride_at(level: Level) -> Int {
+  match level {
+    :collection | :series | :subseries => 256
+    :box | :folder => 65_536
+  }
+}
+
+// The number of a new child, whose parent's numbers lie between 0 and limit.
+spec fn spaced_number(level: Level, left: Key?, right: Key?) -> Int {
+  limit = level.max_number + 1
+  match (left, right) {
+    (none, none) => limit / 2
+    (some(a), some(b)) => (a.number() + b.number()) / 2
+    (some(last), none) => last.number() + min(stride_at(level), (limit - last.number()) / 2)
+    (none, some(first)) => first.number() - min(stride_at(level), first.number() / 2)
+  }
+}
+
+pub proof fn a_new_key_goes_halfway_or_a_stride_away(parent: Key?, left: Key?, right: Key?) {
+  claim if between(parent, left, right) returns some(key) {
+    key.number() == spaced_number(key.level(), left, right)
   }
 }
 

@@ -31,7 +31,10 @@ pub fn insert(parent: Key?, siblings: [Key], at: Int) -> Insertion fails Problem
   claim succeeds
     == (are_children(parent, siblings) and 0 <= at <= siblings.size < max_children(parent))
 
-  claim if succeeds and result is :fits(key) { fits_between(key, parent, left, right) }
+  claim if succeeds and result is :fits(key) {
+    fits_between(key, parent, left, right) and between(parent, left, right) == key
+  }
+
   claim if succeeds and result is :needs_renumbering(key, renumbering) {
     renumbering.makes_room(parent, siblings, at, key)
       and every other: Key { not fits_between(other, parent, left, right) }
