@@ -64,6 +64,7 @@ type Digits = [Int; 5]
 pub fn pack(place: [Int]) -> Key fails Problem {
   claim succeeds == is_place(place)
   claim if succeeds { result.place() == place }
+  claim if fails problem { problem.is_true_of_place(place) }
 
   if not 1 <= place.size <= 5 { fail :wrong_depth(place.size) }
 
@@ -134,4 +135,13 @@ fn skips_no_level(digits: Digits) -> Bool {
 pub spec fn is_place(place: [Int]) -> Bool {
   1 <= place.size <= 5
     and every index, number in place { 1 <= number <= Level.all[index].max_number }
+}
+
+pub spec fn Problem.is_true_of_place(self, place: [Int]) -> Bool {
+  match self {
+    :wrong_depth(depth) => depth == place.size and not 1 <= depth <= 5
+    :number_out_of_range(level, number) =>
+      place.get(level.depth - 1) == number and not 1 <= number <= level.max_number
+    else => false
+  }
 }

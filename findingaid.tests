@@ -113,12 +113,13 @@ test "2,000 siblings can be added at each end before the room runs out" {
 test "neighbors have to be the parent's children, in order" {
   subseries = pack([7, 2, 1])
   folder = pack([7, 2, 1, 10, 1])
-  expect between(subseries, box(20), box(10)) fails :out_of_order(_)
-  expect between(subseries, box(10), box(10)) fails :out_of_order(_)
-  expect between(subseries, folder, box(20)) fails :not_a_child(_)
-  expect between(subseries, box(10), pack([7, 2, 2, 20])) fails :not_a_child(_)
-  expect between(none, box(10), none) fails :not_a_child(_)
-  expect between(folder, none, none) fails :inside_folder(_)
+  cousin = pack([7, 2, 2, 20])
+  expect between(subseries, box(20), box(10)) fails :out_of_order(key) and key == box(10)
+  expect between(subseries, box(10), box(10)) fails :out_of_order(key) and key == box(10)
+  expect between(subseries, folder, box(20)) fails :not_a_child(key) and key == folder
+  expect between(subseries, box(10), cousin) fails :not_a_child(key) and key == cousin
+  expect between(none, box(10), none) fails :not_a_child(key) and key == box(10)
+  expect between(folder, none, none) fails :inside_folder(key) and key == folder
 }
 
 test "a parent's first children are spread evenly through its range" {
@@ -141,8 +142,13 @@ test "first keys are a whole step apart, and the last gap gets what's left over"
 }
 
 test "first keys are refused where they can't fit" {
+  folder = pack([7, 2, 1, 10, 1])
+  expect first_keys(none, 0x100_0000) fails :too_many_siblings(:collection)
   expect first_keys(pack([7]), 0x10_0000) fails :too_many_siblings(:series)
-  expect first_keys(pack([7, 2, 1, 10, 1]), 1) fails :inside_folder(_)
+  expect first_keys(pack([7, 2]), 0x10_0000) fails :too_many_siblings(:subseries)
+  expect first_keys(pack([7, 2, 1]), 0x1_0000_0000) fails :too_many_siblings(:box)
+  expect first_keys(box(10), 0x1_0000_0000) fails :too_many_siblings(:folder)
+  expect first_keys(folder, 1) fails :inside_folder(key) and key == folder
 }
 
 fn boxes(numbers: [Int]) -> List<Key> { numbers.map(box) }
@@ -171,12 +177,22 @@ test "room is made before the first number and after the last" {
 }
 
 test "an insertion needs the parent's children in order, and a position among them" {
-  expect insert_box([10, 30, 20], 0) fails :out_of_order(_)
-  expect insert_box([10, 20, 20], 0) fails :out_of_order(_)
+  folder = pack([7, 2, 1, 10, 1])
+  expect insert_box([10, 30, 20], 0) fails :out_of_order(key) and key == box(20)
+  expect insert_box([10, 20, 20], 0) fails :out_of_order(key) and key == box(20)
   expect insert_box([10, 20], -1) fails :no_such_position(-1)
   expect insert_box([10, 20], 3) fails :no_such_position(3)
-  expect insert(pack([7, 2, 2]), boxes([10]), 0) fails :not_a_child(_)
-  expect insert(pack([7, 2, 1, 10, 1]), [], 0) fails :inside_folder(_)
+  expect insert(pack([7, 2, 2]), boxes([10]), 0) fails :not_a_child(key) and key == box(10)
+  expect insert(folder, [], 0) fails :inside_folder(key) and key == folder
+}
+
+test "of several siblings at fault, the first is named, wherever the insertion is" {
+  at = each(0..=5)
+  subseries = pack([7, 2, 1])
+  folder = pack([7, 2, 1, 10, 1])
+  siblings = [box(10), folder, box(20), subseries, box(5)]
+  expect insert(subseries, siblings, at) fails :not_a_child(key) and key == folder
+  expect insert_box([10, 30, 20, 40, 35], at) fails :out_of_order(key) and key == box(20)
 }
 
 test "folders follow their box, and keys outside the range stay as they are" {
@@ -196,7 +212,7 @@ test "a folder whose box wasn't listed isn't left to land in another box" {
     insert_box([100, 110, 111, 200], 2) else panic("there was room")
 
   stray = pack([7, 2, 1, each(101, 109, 125, 199), 1])
-  expect renumbering.new_key(stray) fails :unlisted_sibling(_)
+  expect renumbering.new_key(stray) fails :unlisted_sibling(key) and key == stray
 }
 
 test "each problem says what was wrong" {

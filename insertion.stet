@@ -12,6 +12,8 @@ pub fn first_keys(parent: Key?, count: Size) -> List<Key> fails Problem {
     }
   }
 
+  claim if fails problem { problem.is_true_of_count(parent, count) }
+
   family = Family.of(parent)
   if count > family.level.max_number { fail :too_many_siblings(family.level) }
   numbering.spread(0, family.limit(), count).map(number => family.child(number))
@@ -26,6 +28,8 @@ pub fn between(parent: Key?, left: Key?, right: Key?) -> Key? fails Problem {
   claim if succeeds and result is none {
     every key: Key { not fits_between(key, parent, left, right) }
   }
+
+  claim if fails problem { problem.is_true_of_neighbors(parent, left, right) }
 
   family = Family.of(parent)
   low = if left is some(key) { family.number_of(key) } else { 0 }
@@ -57,6 +61,7 @@ fn Family.child(self, number: Int) -> Key {
 fn Family.number_of(self, key: Key) -> Int {
   claim succeeds == (key.parent() == @parent)
   claim if succeeds { result == key.number() and 0 < result < @limit() }
+  claim if fails problem { problem == :not_a_child(key) }
 
   if key.parent() != @parent { fail Problem.not_a_child(key) }
   key.number()
@@ -86,4 +91,23 @@ pub spec fn fits_between(key: Key, parent: Key?, left: Key?, right: Key?) -> Boo
   key.parent() == parent
     and (if left is some(neighbor) { neighbor < key })
     and (if right is some(neighbor) { key < neighbor })
+}
+
+// Whether this says why parent can't have count children.
+pub spec fn Problem.is_true_of_count(self, parent: Key?, count: Int) -> Bool {
+  match self {
+    :inside_folder(key) => key == parent and key.level() == :folder
+    :too_many_siblings(level) =>
+      level.depth == place_of(parent).size + 1 and count > level.max_number
+    else => false
+  }
+}
+
+pub spec fn Problem.is_true_of_neighbors(self, parent: Key?, left: Key?, right: Key?) -> Bool {
+  match self {
+    :inside_folder(key) => key == parent and key.level() == :folder
+    :not_a_child(key) => (key == left or key == right) and key.parent() != parent
+    :out_of_order(key) => key == right and left is some(before) and key <= before
+    else => false
+  }
 }

@@ -40,6 +40,14 @@ pub fn insert(parent: Key?, siblings: [Key], at: Int) -> Insertion fails Problem
       and every other: Key { not fits_between(other, parent, left, right) }
   }
 
+  claim if fails problem {
+    problem.is_true_of_siblings(parent, siblings)
+      or problem.is_true_of_count(parent, siblings.size + 1)
+      or (problem is :no_such_position(position)
+        and position == at
+        and not 0 <= at <= siblings.size)
+  }
+
   family = Family.of(parent)
   numbers = family.numbers_of(siblings)
   if not 0 <= at <= siblings.size { fail :no_such_position(at) }
@@ -75,6 +83,8 @@ fn Family.numbers_of(self, siblings: [Key]) -> List<Int> {
     every i, key in siblings { result[i] == key.number() }
   }
 
+  claim if fails problem { problem.is_true_of_siblings(@parent, siblings) }
+
   var numbers = List<Int>()
   for key in siblings {
     number = @number_of(key)
@@ -93,6 +103,7 @@ pub fn Renumbering.range(self) -> Range { Range { first: @lowest, last: @highest
 // deleted and its folders weren't. Leaving that key alone could put it inside some other box.
 pub fn Renumbering.new_key(self, key: Key) -> Key fails Problem {
   claim fails == (@range().has(key) and every move in @moves { not move.from.range().has(key) })
+  claim if fails problem { problem == :unlisted_sibling(key) }
   claim if succeeds {
     if @range().has(key) { @range().has(result) } else { result == key }
   }
@@ -128,6 +139,18 @@ fn Move.carry(self, key: Key) -> Key {
   claim is_carried(key, self, result)
 
   Key { bits: with_digit(key.bits, @to.level(), @to.number()) }
+}
+
+// Whether this names the first of the siblings that's at fault, and says what's wrong with it.
+pub spec fn Problem.is_true_of_siblings(self, parent: Key?, siblings: [Key]) -> Bool {
+  any i, sibling in siblings {
+    are_children(parent, siblings[..i]) and match self {
+      :not_a_child(key) => key == sibling and key.parent() != parent
+      :out_of_order(key) =>
+        key == sibling and key.parent() == parent and i > 0 and key <= siblings[i - 1]
+      else => false
+    }
+  }
 }
 
 // Whether after is at the same spot in the sibling's new range as before was in its old one.
