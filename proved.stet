@@ -4,7 +4,7 @@
 must be proved
 
 import ./findingaid {
-  Key, Level, Move, Renumbering, between, first_keys, insert, is_carried, max_children,
+  Key, Level, pack, Move, Renumbering, between, first_keys, insert, is_carried, max_children,
 }
 
 // Finding-aid order: a component comes before its contents, and siblings go by their numbers.
@@ -18,6 +18,29 @@ pub proof fn keys_sort_in_finding_aid_order(a: Key, b: Key) {
   claim (a < b) == comes_before(a.place(), b.place())
   claim (a == b) == (a.place() == b.place())
   claim (a < b) == (a.bits.value() < b.bits.value())
+}
+
+// Stored keys depend on the layout and the limits, so these two laws have their own copy of the
+// README's table, and don't read Level's.
+pub proof fn keys_have_the_documented_layout(key: Key) {
+  spec place = key.place()
+
+  claim key.bits.value()
+    == (place[0] << 104)
+      + ((place.get(1) else 0) << 84)
+      + ((place.get(2) else 0) << 64)
+      + ((place.get(3) else 0) << 32)
+      + (place.get(4) else 0)
+
+  claim key.level() == [Level.collection, :series, :subseries, :box, :folder][place.size - 1]
+  claim key.level().depth == place.size
+}
+
+pub proof fn places_have_the_documented_limits(place: [Int]) {
+  spec limits = [16_777_215, 1_048_575, 1_048_575, 4_294_967_295, 4_294_967_295]
+
+  claim (pack(place) succeeds)
+    == (1 <= place.size <= 5 and every i, number in place { 1 <= number <= limits[i] })
 }
 
 pub proof fn a_range_holds_just_its_descendants(ancestor: Key, key: Key) {
