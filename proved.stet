@@ -238,3 +238,88 @@ proof fn lands_on_its_side(
     prove not renumbering.range().has(old_key)
   }
 }
+
+// Finding a box never changes the key of its subseries, or of anything outside that.
+pub proof fn a_renumbering_stays_inside_the_parent(
+  parent: Key,
+  siblings: [Key],
+  at: Int,
+  other: Key,
+) {
+  require other == parent or not parent.range().has(other)
+
+  claim if insert(parent, siblings, at) returns :needs_renumbering(_, renumbering) {
+    not renumbering.range().has(other) and renumbering.new_key(other) == other
+  }
+}
+
+// No stored key becomes the new component's or lands inside it, even one that the caller didn't
+// list.
+pub proof fn a_renumbered_insertion_starts_empty(
+  parent: Key?,
+  siblings: [Key],
+  at: Int,
+  old_key: Key,
+) {
+  claim if insert(parent, siblings, at) returns :needs_renumbering(key, renumbering)
+      and renumbering.new_key(old_key) returns new_key {
+    not key.range().has(new_key)
+  } by {
+    if insert(parent, siblings, at) returns :needs_renumbering(key, renumbering) {
+      lands_outside(renumbering, parent, siblings, at, key, old_key)
+    }
+  }
+}
+
+proof fn lands_outside(
+  renumbering: Renumbering,
+  parent: Key?,
+  siblings: [Key],
+  at: Int,
+  key: Key,
+  old_key: Key,
+) {
+  require renumbering.makes_room(parent, siblings, at, key)
+
+  claim if renumbering.new_key(old_key) returns new_key { not key.range().has(new_key) }
+
+  if renumbering.move_over(old_key) is some(move) {
+    prove move.to.parent() == parent and move.to != key
+    new_key = renumbering.new_key(old_key)
+    prove move.to.range().has(new_key)
+    if move.to < key {
+      sibling_ranges_are_apart(move.to, key, new_key)
+    } else {
+      sibling_ranges_are_apart(key, move.to, new_key)
+    }
+  } else {
+    prove if key.range().has(old_key) { renumbering.range().has(old_key) }
+  }
+}
+
+// The same as a_renumbered_insertion_lands_at_its_position, for an insertion that has room.
+pub proof fn a_fitting_insertion_lands_at_its_position(
+  parent: Key?,
+  siblings: [Key],
+  at: Int,
+  index: Int,
+  old_key: Key,
+) {
+  require 0 <= index < siblings.size, siblings[index].range().has(old_key)
+
+  claim if insert(parent, siblings, at) returns :fits(key) {
+    if index < at { old_key < key } else { key.range().last < old_key }
+  }
+
+  if insert(parent, siblings, at) returns :fits(key) {
+    sibling = siblings[index]
+    prove sibling.parent() == parent and key.parent() == parent
+    if index < at {
+      prove sibling <= siblings[at - 1]
+      sibling_ranges_are_apart(sibling, key, old_key)
+    } else {
+      prove siblings[at] <= sibling
+      sibling_ranges_are_apart(key, sibling, old_key)
+    }
+  }
+}
