@@ -128,7 +128,12 @@ test "a parent's first children are spread evenly through its range" {
   expect first_keys(none, 0).is_empty()
 }
 
-test "first keys are a whole step apart, and the last gap gets what's left over" {
+test "numbers that don't divide evenly are shared among the gaps" {
+  expect first_keys(pack([7]), 5).map(key => key.number())
+    == [174_762, 349_525, 524_288, 699_050, 873_813]
+}
+
+test "the gaps around first keys differ by at most one" {
   (parent, count, step) = each(
     (none, 21, 762_600),
     (some(pack([7])), 10_000, 104),
@@ -137,8 +142,9 @@ test "first keys are a whole step apart, and the last gap gets what's left over"
     (some(box(1)), 300, 14_268_994),
   )
 
-  numbers = first_keys(parent, count).map(key => key.number())
-  expect numbers == List.filled_by(count, index => (index + 1) * step)
+  keys = first_keys(parent, count)
+  edges = [0] + keys.map(key => key.number()) + [keys[0].level().max_number + 1]
+  for index in 0..=count { expect step <= edges[index + 1] - edges[index] <= step + 1 }
 }
 
 test "first keys are refused where they can't fit" {

@@ -8,7 +8,7 @@ pub fn first_keys(parent: Key?, count: Size) -> List<Key> fails Problem {
   claim if succeeds { result.size == count and are_children(parent, result) }
   claim if succeeds {
     every i, key in result {
-      key.number() == (i + 1) * ((max_children(parent) + 1) / (count + 1))
+      key.number() == (i + 1) * (max_children(parent) + 1) / (count + 1)
     }
   }
 

@@ -19,15 +19,17 @@ pub fn pick(low: Int, high: Int, limit: Limit) -> Int? {
   low + half
 }
 
-// Returns count numbers that are evenly spaced between low and high. The gap after the last one
-// also gets whatever doesn't divide evenly.
+// Returns count numbers that are evenly spaced between low and high.
+//
+// What doesn't divide evenly is shared among the gaps. In a crowded parent that's most of the free
+// numbers, and if they all went to one end, each insertion would move every sibling on that side.
 pub fn spread(low: Int, high: Int, count: Size) -> List<Int> {
   require 0 <= low < high <= 1 << 32, count < high - low
   claim result.size == count and ascends_between(result, low, high)
-  claim every i, number in result { number == low + (i + 1) * ((high - low) / (count + 1)) }
+  claim every i, number in result { number == low + (i + 1) * (high - low) / (count + 1) }
 
-  step = (high - low) / (count + 1)
-  List.filled_by(count, index => low + (index + 1) * step)
+  // The product can be nearly 2^64, which is too large for an Int.
+  List.filled_by(count, index => low + Int(u64(index + 1) * u64(high - low) / u64(count + 1)))
 }
 
 pub spec fn ascends_between(numbers: [Int], low: Int, high: Int) -> Bool {

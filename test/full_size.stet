@@ -82,6 +82,15 @@ fn half_fill_a_collection() {
   }
 }
 
+// With over half of the numbers used, the free ones still have to be close to every position.
+fn crowd_a_collection() {
+  collection = pack([7])
+  var series = first_keys(collection, 600_000), moved = 0
+  for _ in 0..20 { moved += add(collection, edit series, 300_000) }
+  Console.print("20 insertions among 600000 series moved {moved} siblings")
+  ensure(moved <= 1000, "insertions in a crowded collection moved too many siblings")
+}
+
 // The one free number is at the far end, so every series has to move.
 fn fill_a_collection() {
   collection = pack([7])
@@ -102,5 +111,6 @@ fn main() {
   }
 
   half_fill_a_collection()
+  crowd_a_collection()
   fill_a_collection()
 }
