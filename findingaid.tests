@@ -182,6 +182,37 @@ test "room is made before the first number and after the last" {
   expect insert_box([0xffff_ffff], 1) is :needs_renumbering(last, back) and back.moves[0].to < last
 }
 
+type RunSize = Int where 1 <= it <= 60
+
+test "a renumbering spreads its siblings evenly between the two that stay" (
+  size: RunSize,
+  pick: u8,
+) {
+  above = each(List<Int>(), [7], [7, 2], [7, 2, 1], [7, 2, 1, 14])
+  limit = Level.all[above.size].max_number + 1
+
+  // A run of consecutive numbers is at the front, at the back, or between two other siblings.
+  run = List.filled_by(size + 1, index => index + 1)
+  (numbers, at) = each(
+    (run, pick % size),
+    (run.map(n => limit - size - 2 + n), size + 1 - pick % size),
+    ([5, 1000] + run.map(n => 5000 + n) + [9000, 9999], 3 + pick % size),
+  )
+
+  siblings = numbers.map(number => pack(above + [number]))
+  :needs_renumbering(key, renumbering) =
+    insert(siblings[0].parent(), siblings, at) else panic("there was room")
+
+  low = numbers.get(renumbering.start - 1) else 0
+  high = numbers.get(renumbering.start + renumbering.moves.size) else limit
+  expect renumbering.range().first == pack(above + [low + 1])
+  expect renumbering.range().last == pack(above + [high - 1]).range().last
+
+  edges = ([low, key.number(), high] + renumbering.moves.map(move => move.to.number())).sorted()
+  gaps = List.filled_by(edges.size - 1, index => edges[index + 1] - edges[index]).sorted()
+  expect gaps[0] >= 2 and gaps[gaps.size - 1] - gaps[0] <= 1
+}
+
 test "an insertion needs the parent's children in order, and a position among them" {
   folder = pack([7, 2, 1, 10, 1])
   expect insert_box([10, 30, 20], 0) fails :out_of_order(key) and key == box(20)

@@ -47,10 +47,18 @@ fn sort_a_million() {
   ensure(keys == in_order, "the keys sorted out of order")
 }
 
-type Spot = front | second | middle | back | anywhere
+// The most siblings that 100 insertions may move on average, which is just over what they do. The
+// README gives these figures.
+table Spot | series_moved: Int | boxes_moved: Int {
+  front    | 2100              | 0
+  second   | 2200              | 700
+  middle   | 2200              | 750
+  back     | 2100              | 0
+  anywhere | 90                | 30
+}
 
 // Siblings that are moved are rows that a catalog has to rewrite, so this limits their number.
-fn insert_repeatedly(parent: Key, spot: Spot) {
+fn insert_repeatedly(parent: Key, spot: Spot, moved_per_100: Int) {
   count = 10_000
   started = Clock.monotonic()
   var siblings = List<Key>(), moved = 0, rng = random.new(1)
@@ -69,7 +77,7 @@ fn insert_repeatedly(parent: Key, spot: Spot) {
   job = "{count} insertions in a {parent.level().name} ({spot.name})"
   Console.print("{job} moved {moved} siblings, in {Clock.monotonic() - started}")
   ensure(siblings.is_sorted() and Set.of(siblings).size == count, "{job} lost their order")
-  ensure(moved <= 50 * count, "{job} moved too many siblings")
+  ensure(100 * moved <= moved_per_100 * count, "{job} moved too many siblings")
 }
 
 // Half of a collection's numbers is the most that can leave a gap on both sides of each series.
@@ -88,7 +96,7 @@ fn crowd_a_collection() {
   var series = first_keys(collection, 600_000), moved = 0
   for _ in 0..20 { moved += add(collection, edit series, 300_000) }
   Console.print("20 insertions among 600000 series moved {moved} siblings")
-  ensure(moved <= 1000, "insertions in a crowded collection moved too many siblings")
+  ensure(moved <= 300, "insertions in a crowded collection moved too many siblings")
 }
 
 // The one free number is at the far end, so every series has to move.
@@ -106,8 +114,9 @@ fn fill_a_collection() {
 
 fn main() {
   sort_a_million()
-  for parent in [pack([7]), pack([7, 2, 1])] {
-    for spot in Spot.all { insert_repeatedly(parent, spot) }
+  for spot in Spot.all {
+    insert_repeatedly(pack([7]), spot, spot.series_moved)
+    insert_repeatedly(pack([7, 2, 1]), spot, spot.boxes_moved)
   }
 
   half_fill_a_collection()
