@@ -3,6 +3,7 @@
 // The same line in findingaid.stet doesn't reach this file.
 must be proved
 
+import codec
 import ./findingaid {
   Key, Level, pack, Move, Renumbering, between, first_keys, insert, is_carried, max_children,
 }
@@ -321,5 +322,73 @@ pub proof fn a_fitting_insertion_lands_at_its_position(
       prove siblings[at] <= sibling
       sibling_ranges_are_apart(key, sibling, old_key)
     }
+  }
+}
+
+pub proof fn a_keys_text_reads_back(key: Key) {
+  claim Key.read(key.text()) == key
+  claim key.text().size == 32 and every c in key.text().bytes { c is '0'..='9' | 'a'..='f' }
+
+  codec.hex_digits_match_bytes(key.bits.be_bytes())
+}
+
+// A damaged text is refused or is some other key's, and is never taken for one that it doesn't
+// spell.
+pub proof fn only_a_keys_text_reads_as_it(text: Str, key: Key) {
+  claim (Key.read(text) == key)
+    == (codec.from_hex(text) is some(bytes) and bytes[..] == key.bits.be_bytes()[..])
+}
+
+pub proof fn stored_bytes_sort_as_keys_do(a: Key, b: Key) {
+  claim a.bits.be_bytes().less(b.bits.be_bytes()) == (a < b)
+
+  bytes_spell_the_bits(a)
+  bytes_spell_the_bits(b)
+  big_endian_order(a.bits.be_bytes(), b.bits.be_bytes())
+}
+
+proof fn bytes_spell_the_bits(key: Key) {
+  claim big_endian(key.bits.be_bytes()) == key.bits.value()
+
+  bytes = key.bits.be_bytes()
+  loads_64(bytes, 0)
+  loads_64(bytes, 8)
+  prove bytes[..8] + bytes[8..] == bytes[..]
+  big_endian_join(bytes[..8], bytes[8..])
+}
+
+pub proof fn stored_text_sorts_as_keys_do(a: Key, b: Key) {
+  claim (a.text() < b.text()) == (a < b)
+
+  stored_bytes_sort_as_keys_do(a, b)
+  codec.hex_digits_match_bytes(a.bits.be_bytes())
+  codec.hex_digits_match_bytes(b.bits.be_bytes())
+  hex_keeps_the_order(a.bits.be_bytes(), b.bits.be_bytes(), a.text(), b.text())
+}
+
+spec fn hex_digit(value: Int) -> Int {
+  if value < 10 { 48 + value } else { 87 + value }
+}
+
+spec fn is_hex_of(text: [u8], bytes: [u8]) -> Bool {
+  text.size == 2 * bytes.size and every i, byte in bytes {
+    text[2 * i] == hex_digit(byte / 16) and text[2 * i + 1] == hex_digit(byte % 16)
+  }
+}
+
+proof fn hex_keeps_the_order(a: [u8], b: [u8], a_text: [u8], b_text: [u8]) {
+  require a.size == b.size, is_hex_of(a_text, a), is_hex_of(b_text, b)
+  decreases a.size
+
+  claim a_text.less(b_text) == a.less(b)
+
+  if a.is_empty() { return }
+  if a[0] == b[0] {
+    less_past(a, b, 1)
+    less_past(a_text, b_text, 2)
+    hex_keeps_the_order(a[1..], b[1..], a_text[2..], b_text[2..])
+  } else {
+    less_past(a, b, 0)
+    less_past(a_text, b_text, if a_text[0] == b_text[0] { 1 } else { 0 })
   }
 }

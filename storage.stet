@@ -14,7 +14,7 @@ pub fn Key.from_bits(bits: U128) -> Key? {
 pub Key is Shown, FromText {
   misfit = "must be a finding aid key, in 32 hexadecimal digits"
 
-  fn text(self) -> Text { @bits.hex(32) }
+  fn text(self) -> Text { codec.hex(@bits.be_bytes()) }
 
   fn read(text: Str) -> Key? {
     if text.size != 32 { return none }

@@ -44,3 +44,8 @@ test "JSON holds a key as its text" {
   expect json.decode<Row>(json.encode(row)) == row
   expect json.try_decode<Row>(`{"key":"00000000000000000000000000000007"}`) is none
 }
+
+test "JSON that doesn't hold a key is told what one looks like" {
+  expect json.decode<Row>(`{"key":"box 14"}`) fails problem
+    and "{problem}".contains("must be a finding aid key, in 32 hexadecimal digits")
+}
