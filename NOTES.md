@@ -20,7 +20,9 @@
 ## Other rules
 - A new key goes halfway between its neighbors, and an only child's in the middle of its parent's range.
 - A key at either end goes a fixed stride from its neighbor (65,536 for boxes and folders, and 256 for
-  the rest), or halfway to the end if that's nearer. So an only child can get 2,000 siblings on each
-  side with no renumbering.
+  the rest), or halfway to the end if that's nearer. So an only child in the middle can get 2,000
+  siblings on each side with no renumbering.
+- A renumbering spreads its siblings and the new key evenly between the two siblings that stay, with
+  gaps that differ by at most one.
 - A renumbering may list a sibling whose key happens not to change.
 - A key's text is written in lower case, and read in either case.

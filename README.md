@@ -43,7 +43,7 @@ fn main() {
 | Call | What it does |
 |-|-|
 | `pack(place)` | Returns the key of a place, which is 1 to 5 numbers from the collection's down. |
-| `first_keys(parent, count)` | Returns evenly spaced keys for a parent that has no children yet. These leave room for insertions, where packing 1, 2, 3 leaves none. |
+| `first_keys(parent, count)` | Returns evenly spaced keys for a parent that has no children yet. Up to half of the level's limit, these leave room for an insertion at every position, where packing 1, 2, 3 leaves none. It takes about 24 bytes of memory for each. |
 | `insert(parent, siblings, at)` | Returns a key for a new child, with a renumbering if it needs one. `siblings` is all the parent's children, in order. It takes time in proportion to their number. |
 | `between(parent, left, right)` | Returns a key between two adjacent siblings in constant time, or none if there's no room, and then `insert` makes some. Pass `none` for a missing neighbor. |
 | `renumbering.start`, `.moves` | The position of the first sibling to renumber, and the old and new key of each. |
@@ -77,27 +77,55 @@ A collection's parent is `none`. Bad input fails with a `Problem` that says what
 
 Sorting 1.1 million keys took about 0.1 s. A renumbering spreads out more siblings than it has to, so
 that the next one is further off. Over 10,000 insertions at one spot, that came to about 7 moves an
-insertion for boxes, and 21 for series.
+insertion for boxes, and 21 for series. It takes more in a crowded parent: about 100 over 500
+insertions at one spot among 600,000 series.
 
 ## What's proved
 
 - Comparing two keys gives the same answer as comparing their places, or their bits as numbers. Each
-  place within the limits has a key of its own, which gives that place back.
+  place within the limits has a key of its own, which gives that place back. The limits and the layout
+  are those in the table above.
 - A component's range holds its own key and its descendants', and no others. It lies inside its
   parent's range, and doesn't overlap a sibling's.
 - An issued key is a child of the given parent, and lies strictly between its neighbors. Its whole
-  range is inside the parent's, and clear of theirs. `first_keys` gives distinct children, in order.
+  range is inside the parent's, and clear of theirs. If there's room, it goes halfway between them, or
+  at either end by the stride that NOTES.md gives.
+- `first_keys` gives distinct children, in order, with gaps that differ by at most one. Up to half of
+  the level's limit, there's room before, between and after all of them.
 - `between` finds a key whenever there is one, and `insert` renumbers only when there isn't. Given a
   parent's children in order and a position among them, `insert` fails only if the parent is a folder
   or has used every number.
 - A renumbering keeps the order of any two keys that it accepts, whether or not they move. It keeps
-  each under the same parent, and changes none outside its range. It accepts all the given siblings
-  and their descendants, and leaves each on the right side of the new key.
-- No call panics or loops forever.
+  each under the same parent, and changes none outside its range, which holds only the parent's
+  descendants. It accepts all the given siblings and their descendants, and leaves each on the right
+  side of the new key. No key that it accepts lands in the new component's range.
+- A refusal's `Problem` is true of the call, and names the key, level or number that's at fault. Of
+  several siblings at fault, `insert` names the first.
+- A key's bits and its text read back as that key, and only they do, in either case for the text. Its
+  text and its bytes sort as it does.
+- `between` takes a bounded number of steps, and `insert` at most a number in proportion to the
+  siblings, as Stet counts steps.
+- No call loops forever, and none panics unless it runs out of memory.
+
+## Where the proofs stop
+
+- **Memory.** The table's limits are on numbers, and don't say how many keys fit in memory. A call
+  that runs out of it stops your program, and gives no `Problem`. `first_keys` builds its whole list,
+  so 100 million keys took 2.4 GB, and all 4,294,967,295 boxes would take about 100 GB. `insert` needs
+  memory in proportion to the siblings, and `between` works on just two.
+- **A count from outside.** `first_keys` takes a `Size`, and passing an `Int` that isn't one, such as
+  -1, panics in your code. Check such a count yourself, and limit it to what you have memory for.
+- **Your catalog.** The proofs only know the keys that you pass. If `between`'s neighbors aren't
+  adjacent, or `insert`'s list leaves a sibling out, the new key may be one that's in use. Applying a
+  renumbering once to each stored key, and keeping two writers apart, are up to you.
+- **Stet's own library.** The proofs assume its claims, such as those of `U128` and of hexadecimal.
 
 ## What's only tested
 
-- The limits and the layout in the table above.
-- That a key's text reads back, and that its text and its bytes sort as it does.
-- How keys are spaced, how few siblings a renumbering moves, and which problem a refusal names.
+- Which siblings a renumbering moves, how few they are, and that it spreads them evenly between the
+  two that stay.
+- That 2,000 siblings fit on each side of a first child with no renumbering.
+- The wording of each `Problem`, and that JSON holds a key as its text.
 - Long runs of insertions and removals, which are compared with a plain outline.
+
+The times and the amounts of memory were measured by hand, and no test checks them.

@@ -3,6 +3,8 @@
 part of findingaid
 
 // Returns keys for all the children of a parent that has none yet, in order and evenly spaced.
+// It takes about 24 bytes for each, so a count that's within the limits can still use up the
+// memory.
 pub fn first_keys(parent: Key?, count: Size) -> List<Key> fails Problem {
   claim succeeds == (can_have_children(parent) and count <= max_children(parent))
   claim if succeeds { result.size == count and are_children(parent, result) }
