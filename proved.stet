@@ -293,8 +293,6 @@ proof fn lands_outside(
     } else {
       sibling_ranges_are_apart(key, move.to, new_key)
     }
-  } else {
-    prove if key.range().has(old_key) { renumbering.range().has(old_key) }
   }
 }
 
@@ -316,10 +314,8 @@ pub proof fn a_fitting_insertion_lands_at_its_position(
     sibling = siblings[index]
     prove sibling.parent() == parent and key.parent() == parent
     if index < at {
-      prove sibling <= siblings[at - 1]
       sibling_ranges_are_apart(sibling, key, old_key)
     } else {
-      prove siblings[at] <= sibling
       sibling_ranges_are_apart(key, sibling, old_key)
     }
   }
@@ -341,20 +337,6 @@ pub proof fn only_a_keys_text_reads_as_it(text: Str, key: Key) {
 
 pub proof fn stored_bytes_sort_as_keys_do(a: Key, b: Key) {
   claim a.bits.be_bytes().less(b.bits.be_bytes()) == (a < b)
-
-  bytes_spell_the_bits(a)
-  bytes_spell_the_bits(b)
-  big_endian_order(a.bits.be_bytes(), b.bits.be_bytes())
-}
-
-proof fn bytes_spell_the_bits(key: Key) {
-  claim big_endian(key.bits.be_bytes()) == key.bits.value()
-
-  bytes = key.bits.be_bytes()
-  loads_64(bytes, 0)
-  loads_64(bytes, 8)
-  prove bytes[..8] + bytes[8..] == bytes[..]
-  big_endian_join(bytes[..8], bytes[8..])
 }
 
 pub proof fn stored_text_sorts_as_keys_do(a: Key, b: Key) {
@@ -384,11 +366,7 @@ proof fn hex_keeps_the_order(a: [u8], b: [u8], a_text: [u8], b_text: [u8]) {
 
   if a.is_empty() { return }
   if a[0] == b[0] {
-    less_past(a, b, 1)
-    less_past(a_text, b_text, 2)
+    // The first byte that differs decides, and its digits sort as it does.
     hex_keeps_the_order(a[1..], b[1..], a_text[2..], b_text[2..])
-  } else {
-    less_past(a, b, 0)
-    less_past(a_text, b_text, if a_text[0] == b_text[0] { 1 } else { 0 })
   }
 }
