@@ -103,8 +103,6 @@ insertions at one spot among 600,000 series.
   several siblings at fault, `insert` names the first.
 - A key's bits and its text read back as that key, and only they do, in either case for the text. Its
   text and its bytes sort as it does.
-- `between` takes a bounded number of steps, and `insert` at most a number in proportion to the
-  siblings, as Stet counts steps.
 - No call loops forever, and none panics unless it runs out of memory.
 
 ## Where the proofs stop
@@ -128,4 +126,5 @@ insertions at one spot among 600,000 series.
 - The wording of each `Problem`, and that JSON holds a key as its text.
 - Long runs of insertions and removals, which are compared with a plain outline.
 
-The times and the amounts of memory were measured by hand, and no test checks them.
+No proof or test checks how long a call takes, or how much memory it uses. The figures above for those
+were measured by hand.

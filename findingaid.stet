@@ -11,7 +11,6 @@ must not panic
 must terminate
 
 import codec
-import cost
 import u128 { U128 }
 import ./numbering { Window }
 

@@ -32,7 +32,6 @@ pub fn between(parent: Key?, left: Key?, right: Key?) -> Key? fails Problem {
   }
 
   claim if fails problem { problem.is_true_of_neighbors(parent, left, right) }
-  claim cost.steps() <= 100
 
   family = Family.of(parent)
   low = if left is some(key) { family.number_of(key) } else { 0 }

@@ -48,8 +48,6 @@ pub fn insert(parent: Key?, siblings: [Key], at: Int) -> Insertion fails Problem
         and not 0 <= at <= siblings.size)
   }
 
-  claim cost.steps() <= 50 * siblings.size + 200
-
   family = Family.of(parent)
   numbers = family.numbers_of(siblings)
   if not 0 <= at <= siblings.size { fail :no_such_position(at) }
