@@ -157,6 +157,11 @@ test "first keys are refused where they can't fit" {
   expect first_keys(folder, 1) fails :inside_folder(key) and key == folder
 }
 
+test "a count that no list could have is refused too" {
+  count = each(-1, Int.min_value(), (1 << 56) + 1, Int.max_value())
+  expect first_keys(pack([7]), count) fails _
+}
+
 fn boxes(numbers: [Int]) -> List<Key> { numbers.map(box) }
 
 fn insert_box(numbers: [Int], at: Int) -> Insertion { insert(pack([7, 2, 1]), boxes(numbers), at) }
