@@ -1,11 +1,12 @@
-// The laws that compare several keys. This file is only here for its proofs.
+// The laws that compare several keys or calls. This file is only here for its proofs.
 
 // The same line in findingaid.stet doesn't reach this file.
 must be proved
 
 import codec
+import u128 { U128 }
 import ./findingaid {
-  Key, Level, pack, Move, Renumbering, between, first_keys, insert, is_carried, max_children,
+  Key, Level, pack, Move, Range, Renumbering, between, first_keys, insert, is_carried, max_children,
 }
 
 // Finding-aid order: a component comes before its contents, and siblings go by their numbers.
@@ -369,4 +370,31 @@ proof fn hex_keeps_the_order(a: [u8], b: [u8], a_text: [u8], b_text: [u8]) {
     // The first byte that differs decides, and its digits sort as it does.
     hex_keeps_the_order(a[1..], b[1..], a_text[2..], b_text[2..])
   }
+}
+
+// A `require` or a ranged parameter panics in the caller, which the package's `must not panic`
+// doesn't cover. So this plays a catalog that passes on whatever it's given, unchecked.
+pub fn no_argument_makes_a_caller_panic(
+  place: [Int],
+  number: Int,
+  text: Str,
+  bits: U128,
+  key: Key,
+  parent: Key?,
+  left: Key?,
+  right: Key?,
+  siblings: [Key],
+  range: Range,
+  renumbering: Renumbering,
+) {
+  claim never panics
+
+  _ = pack(place) catch _ {}
+  _ = first_keys(parent, number) catch _ {}
+  _ = between(parent, left, right) catch _ {}
+  _ = insert(parent, siblings, number) catch _ {}
+  _ = renumbering.new_key(key) catch _ {}
+  _ = (renumbering.range(), key.range(), range.has(key))
+  _ = (key.place(), key.level(), key.number(), key.parent())
+  _ = (key.text(), Key.read(text), Key.from_bits(bits))
 }
