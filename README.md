@@ -103,16 +103,15 @@ insertions at one spot among 600,000 series.
   several siblings at fault, `insert` names the first.
 - A key's bits and its text read back as that key, and only they do, in either case for the text. Its
   text and its bytes sort as it does.
-- No call loops forever, and none panics unless it runs out of memory.
+- No call loops forever, and none panics on any arguments, unless it runs out of memory.
 
 ## Where the proofs stop
 
 - **Memory.** The table's limits are on numbers, and don't say how many keys fit in memory. A call
   that runs out of it stops your program, and gives no `Problem`. `first_keys` builds its whole list,
-  so 100 million keys took 2.4 GB, and all 4,294,967,295 boxes would take about 100 GB. `insert` needs
-  memory in proportion to the siblings, and `between` works on just two.
-- **A count from outside.** `first_keys` takes a `Size`, and passing an `Int` that isn't one, such as
-  -1, panics in your code. Check such a count yourself, and limit it to what you have memory for.
+  so 100 million keys took 2.4 GB, and all 4,294,967,295 boxes would take about 100 GB. Limit a
+  count from outside to what you have memory for. `insert` needs memory in proportion to the siblings,
+  and `between` works on just two.
 - **Your catalog.** The proofs only know the keys that you pass. If `between`'s neighbors aren't
   adjacent, or `insert`'s list leaves a sibling out, the new key may be one that's in use. Applying a
   renumbering once to each stored key, and keeping two writers apart, are up to you.

@@ -34,6 +34,7 @@ pub type Problem =
   | no_such_position(Int)
   | too_many_siblings(Level)
   | unlisted_sibling(Key)
+  | negative_count(Int)
 
 Problem is Shown {
   fn text(self) -> Text {
@@ -49,6 +50,7 @@ Problem is Shown {
         "the {level.name} level holds at most {level.max_number} siblings"
       :unlisted_sibling(key) =>
         "{key.place()} is in the renumbered range, but not under any of the given siblings"
+      :negative_count(count) => "a count of children is 0 or more, not {count}"
     }
   }
 }

@@ -158,8 +158,10 @@ test "first keys are refused where they can't fit" {
 }
 
 test "a count that no list could have is refused too" {
-  count = each(-1, Int.min_value(), (1 << 56) + 1, Int.max_value())
-  expect first_keys(pack([7]), count) fails _
+  negative = each(-1, Int.min_value())
+  huge = each((1 << 56) + 1, Int.max_value())
+  expect first_keys(pack([7]), negative) fails :negative_count(count) and count == negative
+  expect first_keys(pack([7]), huge) fails :too_many_siblings(:series)
 }
 
 fn boxes(numbers: [Int]) -> List<Key> { numbers.map(box) }
@@ -270,4 +272,5 @@ test "each problem says what was wrong" {
   expect "{Problem.too_many_siblings(:series)}" == "the series level holds at most 1048575 siblings"
   expect "{Problem.unlisted_sibling(box(4))}"
     == "[7, 2, 1, 4] is in the renumbered range, but not under any of the given siblings"
+  expect "{Problem.negative_count(-1)}" == "a count of children is 0 or more, not -1"
 }

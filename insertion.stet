@@ -5,8 +5,8 @@ part of findingaid
 // Returns keys for all the children of a parent that has none yet, in order and evenly spaced.
 // It takes about 24 bytes for each, so a count that's within the limits can still use up the
 // memory.
-pub fn first_keys(parent: Key?, count: Size) -> List<Key> fails Problem {
-  claim succeeds == (can_have_children(parent) and count <= max_children(parent))
+pub fn first_keys(parent: Key?, count: Int) -> List<Key> fails Problem {
+  claim succeeds == (can_have_children(parent) and 0 <= count <= max_children(parent))
   claim if succeeds { result.size == count and are_children(parent, result) }
   claim if succeeds {
     every i, key in result {
@@ -17,6 +17,7 @@ pub fn first_keys(parent: Key?, count: Size) -> List<Key> fails Problem {
   claim if fails problem { problem.is_true_of_count(parent, count) }
 
   family = Family.of(parent)
+  if count < 0 { fail :negative_count(count) }
   if count > family.level.max_number { fail :too_many_siblings(family.level) }
   numbering.spread(0, family.limit(), count).map(number => family.child(number))
 }
@@ -101,6 +102,7 @@ pub spec fn Problem.is_true_of_count(self, parent: Key?, count: Int) -> Bool {
     :inside_folder(key) => key == parent and key.level() == :folder
     :too_many_siblings(level) =>
       level.depth == place_of(parent).size + 1 and count > level.max_number
+    :negative_count(given) => given == count and count < 0
     else => false
   }
 }
