@@ -13,7 +13,7 @@ fn ensure(holds: Bool, what: Str) {
 }
 
 // Adds a sibling, and returns how many of the others were renumbered.
-fn add(parent: Key, edit siblings: List<Key>, at: Int) -> Int {
+fn add(parent: Key?, edit siblings: List<Key>, at: Int) -> Int {
   match insert(parent, siblings, at) {
     :fits(key) => {
       siblings.insert(at, key)
@@ -49,16 +49,16 @@ fn sort_a_million() {
 
 // The most siblings that 100 insertions may move on average, which is just over what they do. The
 // README gives these figures.
-table Spot | series_moved: Int | boxes_moved: Int {
-  front    | 2100              | 0
-  second   | 2200              | 700
-  middle   | 2200              | 750
-  back     | 2100              | 0
-  anywhere | 90                | 30
+table Spot | collections_moved: Int | series_moved: Int | boxes_moved: Int {
+  front    | 0                      | 2100              | 0
+  second   | 1100                   | 2200              | 700
+  middle   | 1100                   | 2200              | 750
+  back     | 0                      | 2100              | 0
+  anywhere | 10                     | 90                | 30
 }
 
 // Siblings that are moved are rows that a catalog has to rewrite, so this limits their number.
-fn insert_repeatedly(parent: Key, spot: Spot, moved_per_100: Int) {
+fn insert_repeatedly(parent: Key?, spot: Spot, moved_per_100: Int) {
   count = 10_000
   started = Clock.monotonic()
   var siblings = List<Key>(), moved = 0, rng = random.new(1)
@@ -74,7 +74,7 @@ fn insert_repeatedly(parent: Key, spot: Spot, moved_per_100: Int) {
     moved += add(parent, edit siblings, at)
   }
 
-  job = "{count} insertions in a {parent.level().name} ({spot.name})"
+  job = "{count} insertions at the {siblings[0].level().name} level ({spot.name})"
   Console.print("{job} moved {moved} siblings, in {Clock.monotonic() - started}")
   ensure(siblings.is_sorted() and Set.of(siblings).size == count, "{job} lost their order")
   ensure(100 * moved <= moved_per_100 * count, "{job} moved too many siblings")
@@ -115,6 +115,7 @@ fn fill_a_collection() {
 fn main() {
   sort_a_million()
   for spot in Spot.all {
+    insert_repeatedly(none, spot, spot.collections_moved)
     insert_repeatedly(pack([7]), spot, spot.series_moved)
     insert_repeatedly(pack([7, 2, 1]), spot, spot.boxes_moved)
   }
