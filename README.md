@@ -70,8 +70,12 @@ A collection's parent is `none`. Bad input fails with a `Problem` that says what
   component's key may be issued again. Keep your own id, and the "Box 2" on the shelf, beside it.
 - **No level is skipped.** Put boxes that sit directly in a series in an untitled subseries.
 - **Store the text, or `key.bits.be_bytes()`.** Both sort as the keys do, byte by byte.
-- **Insert in one transaction,** from reading the siblings to saving the key. The package keeps no
-  state, so two writers who pass the same neighbors get the same key.
+- **Let one writer insert at a time,** by a lock or a serializable transaction, from reading the
+  parent's key and the siblings' to saving the new one. The package keeps no state, so two writers who
+  pass the same neighbors get the same key. Writers under different parents clash too: if one renumbers
+  a box while the other adds a folder to it, the folder ends up in another box or in none.
+- **Remove a component with all that's in its `range()`.** Otherwise the next one to get its key gets
+  the contents too.
 - **Renumber each stored key in the range exactly once, and then add the new one.** Work out all the
   new keys before you write any. One row's new key may be another's old one, so defer a unique index.
 
@@ -113,8 +117,10 @@ insertion for boxes, 11 for collections and 21 for series. It takes more in a cr
   count from outside to what you have memory for. `insert` needs memory in proportion to the siblings,
   and `between` works on just two.
 - **Your catalog.** The proofs only know the keys that you pass. If `between`'s neighbors aren't
-  adjacent, or `insert`'s list leaves a sibling out, the new key may be one that's in use. Applying a
-  renumbering once to each stored key, and keeping two writers apart, are up to you.
+  adjacent, `insert`'s list leaves a sibling out, or the parent given to `first_keys` has children, a
+  new key may be one that's in use. A parent's key from before a renumbering isn't refused, and puts the
+  new child in the wrong place. Applying a renumbering once to each stored key, and keeping two writers
+  apart, are up to you.
 - **Stet's own library.** The proofs assume its claims, such as those of `U128` and of hexadecimal.
 
 ## What's only tested
