@@ -6,6 +6,12 @@
   untitled subseries, which also lets them go before, between or after the real ones.
 - **How many siblings must fit?** The spec says only "thousands of components". The 128 bits are
   split 24, 20, 20, 32 and 32, from collection to folder. Changing that would change every stored key.
+- **Should `first_keys` refuse a count that's too large for memory?** It accepts up to the level's
+  limit, and stops the program if the list doesn't fit. The alternatives are a lower limit that the
+  caller can raise, or a call that gives one key at a time.
+- **Will a parent use over half of its numbers,** which takes 524,288 series? Renumberings there keep
+  the order, but move more and more siblings as insertions pile up at one spot. Spreading wider windows
+  would slow that growth, and move more siblings in parents that are less full.
 
 ## Rules that must always hold
 1. Sorting by key puts components in finding-aid order, and two places never share a key.

@@ -81,8 +81,9 @@ A collection's parent is `none`. Bad input fails with a `Problem` that says what
 
 Sorting 1.1 million keys took about 0.1 s. A renumbering spreads out more siblings than it has to, so
 that the next one is further off. Over 10,000 insertions at one spot, that came to about 7 moves an
-insertion for boxes, 11 for collections and 21 for series. It takes more in a crowded parent: about
-100 over 500 insertions at one spot among 600,000 series.
+insertion for boxes, 11 for collections and 21 for series. Once a parent has used over half of its
+numbers, the average keeps growing: among 600,000 series, it was about 100 over 500 insertions at one
+spot, and 380 over 5,000.
 
 ## What's proved
 
