@@ -1,17 +1,10 @@
 # Notes
 
 ## Open questions about the spec
-- **May a level be skipped,** as when a box sits directly in a series? The spec says that every
-  component sits in all the levels above it, so here none may be. A catalog puts such boxes in an
-  untitled subseries, which also lets them go before, between or after the real ones.
-- **How many siblings must fit?** The spec says only "thousands of components". The 128 bits are
-  split 24, 20, 20, 32 and 32, from collection to folder. Changing that would change every stored key.
-- **Should `first_keys` refuse a count that's too large for memory?** It accepts up to the level's
-  limit, and stops the program if the list doesn't fit. The alternatives are a lower limit that the
-  caller can raise, or a call that gives one key at a time.
-- **Will a parent use over half of its numbers,** which takes 524,288 series? Renumberings there keep
-  the order, but move more and more siblings as insertions pile up at one spot. Spreading wider windows
-  would slow that growth, and move more siblings in parents that are less full.
+- **Should a plan refuse a stray key where a run lands with no renumbering?** A folder whose box was
+  removed without it is refused only among renumbered siblings, as the ticket says. Elsewhere it keeps
+  its key, as it does when an insertion fits. If a moved box gets the removed one's number, it gains
+  that folder, which may then share a key with one of its own.
 
 ## Rules that must always hold
 1. Sorting by key puts components in finding-aid order, and two places never share a key.
@@ -22,13 +15,36 @@
 5. Renumbering never moves a component out of its parent, and changes no key outside the range that
    it reports.
 6. An insertion is never refused for lack of room while the parent has a number to spare.
+7. After a plan is applied, sorting by key gives the old finding aid with just the run put where it was
+   asked for, and no two components share a key.
+8. Only a run's items change parent, so no folder leaves its box unasked. None changes level, and
+   what's inside one keeps its own numbers below it.
+9. A plan's ranges are in order and don't overlap. They hold every key that changes, and no component
+   but those that it lists and their contents.
+10. A run is never refused for lack of room if the parent's children afterwards fit the level's limit.
+11. No level is skipped.
+12. The 128 bits are split 24, 20, 20, 32 and 32, from collection to folder. Stored keys depend on it.
+13. The package keeps no state.
 
 ## Other rules
 - A new key goes halfway between its neighbors, and an only child's in the middle of its parent's range.
 - A key at either end goes a fixed stride from its neighbor (65,536 for boxes and folders, and 256 for
   the rest), or halfway to the end if that's nearer. So an only child in the middle can get 2,000
   siblings on each side with no renumbering.
-- A renumbering spreads its siblings and the new key evenly between the two siblings that stay, with
-  gaps that differ by at most one.
-- A renumbering may list a sibling whose key happens not to change.
+- A run that's empty, or has nothing new and already stands where it's asked for, changes no key. Its
+  plan lists no moves and no ranges.
+- Numbers that a run leaves count as free. If enough are free between its staying neighbors, no staying
+  component's key changes, and the run is spread between them with gaps that differ by at most one.
+- At either end, a run goes outward from its neighbor by the stride, or by the widest equal step that
+  leaves room for one more step to the end, if that's less. With no staying children, it gets the keys
+  that first children get.
+- A run of one new component gets exactly the keys that an insertion gives.
+- A renumbering spreads its siblings and the new key, or the run, evenly between the two siblings that
+  stay, with gaps that differ by at most one. It takes nearby siblings, and not a whole large parent for
+  one tight spot, so a long run may be left with no gaps.
+- A renumbering or a plan may list a component whose key happens not to change.
+- Of several faults in a call that places a run, the one named is the parent's, or else the first
+  child's, the position's, the first item's or the number of children, in that order.
+- `first_keys` accepts any count up to the level's limit, whatever memory that takes. That memory, and
+  the cost of renumbering in a parent that's over half full, stay as README.md gives them.
 - A key's text is written in lower case, and read in either case.
