@@ -12,11 +12,37 @@ pub fn pick(low: Int, high: Int, limit: Limit) -> Int? {
   half = (high - low) / 2
   if half == 0 { return none }
 
-  // Most components are added at an end, where halving would use up the room in 20 to 32 additions.
-  stride = min(half, if limit > 1 << 24 { 1 << 16 } else { 1 << 8 })
-  if low > 0 and high == limit { return low + stride }
-  if low == 0 and high < limit { return high - stride }
+  step = min(half, stride(limit))
+  if low > 0 and high == limit { return low + step }
+  if low == 0 and high < limit { return high - step }
   low + half
+}
+
+// Returns count numbers between low and high, if there are that many. A count of 1 gets pick's.
+pub fn pick_run(low: Int, high: Int, count: Size, limit: Limit) -> List<Int>? {
+  require 0 <= low < high <= limit
+  claim (result is none) == (count >= high - low)
+  claim if result is some(numbers) {
+    numbers.size == count and ascends_between(numbers, low, high)
+  }
+
+  if count >= high - low { return none }
+
+  step = min((high - low) / (count + 1), stride(limit))
+  if low > 0 and high == limit {
+    return List.filled_by(count, index => low + (index + 1) * step)
+  }
+
+  if low == 0 and high < limit {
+    return List.filled_by(count, index => high - (count - index) * step)
+  }
+
+  spread(low, high, count)
+}
+
+// Most components are added at an end, where halving would use up the room in 20 to 32 additions.
+fn stride(limit: Limit) -> Int {
+  if limit > 1 << 24 { 1 << 16 } else { 1 << 8 }
 }
 
 // Returns count numbers that are evenly spaced between low and high.
@@ -41,17 +67,17 @@ pub spec fn ascends_between(numbers: [Int], low: Int, high: Int) -> Bool {
 // The siblings from start up to end, and the numbers of the two that lie just outside them.
 pub data Window { start: Size, end: Size, low: Int, high: Int }
 
-// Returns the siblings to spread out, so that one more fits at this position.
+// Returns the siblings to spread out, so that count more fit at this position.
 //
 // The window doubles until it's roomy. Moving as few as possible would leave no gaps, and a run of
 // insertions at one spot would then move more siblings each time.
-pub fn window_around(numbers: [Int], at: Size, limit: Limit) -> Window {
-  require at <= numbers.size < limit - 1
+pub fn window_around(numbers: [Int], at: Size, count: Size, limit: Limit) -> Window {
+  require at <= numbers.size, 1 <= count < limit - numbers.size
   proved require ascends_between(numbers, 0, limit)
   claim result.start <= at <= result.end <= numbers.size
   claim result.low == (numbers.get(result.start - 1) else 0)
   claim result.high == (numbers.get(result.end) else limit)
-  claim result.end - result.start + 1 < result.high - result.low
+  claim result.end - result.start + count < result.high - result.low
 
   var reach = 1
   while reach < numbers.size {
@@ -61,8 +87,12 @@ pub fn window_around(numbers: [Int], at: Size, limit: Limit) -> Window {
     end = min(at + reach, numbers.size)
     low = numbers.get(start - 1) else 0
     high = numbers.get(end) else limit
-    count = end - start + 1
-    if (high - low) / (count + 1) >= wanted_step(count, numbers.size + 1, limit) {
+
+    // The window has to be roomy for one newcomer, once the others have a number each. Asking for
+    // gaps between them all would let a long run move a whole parent, when it's one number short.
+    size = end - start + 1
+    room = high - low - (count - 1)
+    if room / (size + 1) >= wanted_step(size, numbers.size + count, limit) {
       return Window { start, end, low, high }
     }
 

@@ -54,7 +54,7 @@ pub fn insert(parent: Key?, siblings: [Key], at: Int) -> Insertion fails Problem
   if siblings.size >= family.level.max_number { fail :too_many_siblings(family.level) }
   if between(parent, siblings.get(at - 1), siblings.get(at)) is some(key) { return :fits(key) }
 
-  Window { start, end, low, high } = numbering.window_around(numbers, at, family.limit())
+  Window { start, end, low, high } = numbering.window_around(numbers, at, 1, family.limit())
   fresh = numbering.spread(low, high, end - start + 1)
   moves = List.filled_by(end - start, index => Move {
     from: siblings[start + index],
