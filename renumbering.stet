@@ -54,23 +54,42 @@ pub fn insert(parent: Key?, siblings: [Key], at: Int) -> Insertion fails Problem
   if siblings.size >= family.level.max_number { fail :too_many_siblings(family.level) }
   if between(parent, siblings.get(at - 1), siblings.get(at)) is some(key) { return :fits(key) }
 
-  Window { start, end, low, high } = numbering.window_around(numbers, at, 1, family.limit())
-  fresh = numbering.spread(low, high, end - start + 1)
+  (keys, renumbering) = family.make_room(siblings, numbers, at, 1)
+  :needs_renumbering(keys[0], renumbering)
+}
+
+// Spreads out the siblings around a position, and returns keys for count more children there.
+fn Family.make_room(
+  self,
+  siblings: [Key],
+  numbers: [Int],
+  at: Size,
+  count: Size,
+) -> (List<Key>, Renumbering) {
+  require at <= siblings.size == numbers.size, 1 <= count < @limit() - siblings.size
+  proved require are_children(@parent, siblings), numbering.ascends_between(numbers, 0, @limit())
+  proved require every i, key in siblings { numbers[i] == key.number() }
+  claim result.0.size == count and are_children(@parent, result.0)
+  claim every key in result.0 { result.1.makes_room(@parent, siblings, at, key) }
+
+  Window { start, end, low, high } = numbering.window_around(numbers, at, count, @limit())
+  fresh = numbering.spread(low, high, end - start + count)
   moves = List.filled_by(end - start, index => Move {
     from: siblings[start + index],
-    to: family.child(fresh[if start + index < at { index } else { index + 1 }]),
+    to: @child(fresh[if start + index < at { index } else { index + count }]),
   })
 
-  lowest = family.child(low + 1)
-  highest = family.child(high - 1)
+  keys = List.filled_by(count, index => @child(fresh[at - start + index]))
+  lowest = @child(low + 1)
+  highest = @child(high - 1)
 
   // The window's siblings lie between the two that are just outside it.
   prove every i in start..end { low < siblings[i].number() < high }
   prove every i in start..end {
-    siblings[i].parent() == parent and lowest <= siblings[i] <= highest
+    siblings[i].parent() == @parent and lowest <= siblings[i] <= highest
   }
 
-  :needs_renumbering(family.child(fresh[at - start]), Renumbering { start, moves, lowest, highest })
+  (keys, Renumbering { start, moves, lowest, highest })
 }
 
 fn Family.numbers_of(self, siblings: [Key]) -> List<Int> {
