@@ -35,6 +35,9 @@ pub type Problem =
   | too_many_siblings(Level)
   | unlisted_sibling(Key)
   | negative_count(Int)
+  | wrong_level(Key)
+  | repeated_item(Key)
+  | not_among_children(Key)
 
 Problem is Shown {
   fn text(self) -> Text {
@@ -51,6 +54,10 @@ Problem is Shown {
       :unlisted_sibling(key) =>
         "{key.place()} is in the renumbered range, but not under any of the given siblings"
       :negative_count(count) => "a count of children is 0 or more, not {count}"
+      :wrong_level(key) => "{key.place()} isn't at the level of the given parent's children"
+      :repeated_item(key) => "{key.place()} is in the run twice"
+      :not_among_children(key) =>
+        "{key.place()} is a child of the given parent, but isn't among the given children"
     }
   }
 }

@@ -273,4 +273,9 @@ test "each problem says what was wrong" {
   expect "{Problem.unlisted_sibling(box(4))}"
     == "[7, 2, 1, 4] is in the renumbered range, but not under any of the given siblings"
   expect "{Problem.negative_count(-1)}" == "a count of children is 0 or more, not -1"
+  expect "{Problem.wrong_level(box(4))}"
+    == "[7, 2, 1, 4] isn't at the level of the given parent's children"
+  expect "{Problem.repeated_item(box(4))}" == "[7, 2, 1, 4] is in the run twice"
+  expect "{Problem.not_among_children(box(4))}"
+    == "[7, 2, 1, 4] is a child of the given parent, but isn't among the given children"
 }

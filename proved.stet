@@ -7,6 +7,7 @@ import codec
 import u128 { U128 }
 import ./findingaid {
   Key, Level, pack, Move, Range, Renumbering, between, first_keys, insert, is_carried, max_children,
+  move_over,
 }
 
 // Finding-aid order: a component comes before its contents, and siblings go by their numbers.
@@ -115,7 +116,8 @@ pub proof fn renumbering_keeps_the_order(renumbering: Renumbering, a: Key, b: Ke
     (new_a < new_b) == (a < b)
   }
 
-  if renumbering.move_over(a) is some(one) and renumbering.move_over(b) is some(other) {
+  if move_over(renumbering.moves, a) is some(one)
+      and move_over(renumbering.moves, b) is some(other) {
     prove one.from.parent() == other.from.parent() and one.to.parent() == other.to.parent()
     prove one == other
       or (one.from < other.from and one.to < other.to)
@@ -145,7 +147,7 @@ pub proof fn renumbering_keeps_each_parent(renumbering: Renumbering, key: Key) {
   parent = key.parent() else return
   if not renumbering.range().has(key) {
     prove not renumbering.range().has(parent)
-  } else if renumbering.move_over(key) is some(move) {
+  } else if move_over(renumbering.moves, key) is some(move) {
     if key == move.from {
       prove renumbering.new_key(key) == move.to
       prove move.to.parent() == parent and not renumbering.range().has(parent)
@@ -285,7 +287,7 @@ proof fn lands_outside(
 
   claim if renumbering.new_key(old_key) returns new_key { not key.range().has(new_key) }
 
-  if renumbering.move_over(old_key) is some(move) {
+  if move_over(renumbering.moves, old_key) is some(move) {
     prove move.to.parent() == parent and move.to != key
     new_key = renumbering.new_key(old_key)
     prove move.to.range().has(new_key)

@@ -133,31 +133,44 @@ pub fn Renumbering.new_key(self, key: Key) -> Key fails Problem {
 
   if not @range().has(key) { return key }
 
-  move = @move_over(key) else fail :unlisted_sibling(key)
+  move = move_over(@moves, key) else fail :unlisted_sibling(key)
   move.carry(key)
 }
 
-// Returns the move of the sibling that key belongs to.
-internal fn Renumbering.move_over(self, key: Key) -> Move? {
-  claim if result is some(move) { @moves.has(move) and move.from.range().has(key) }
-  claim every move in @moves {
+// Returns the move of the component that key belongs to.
+internal fn move_over(moves: [Move], key: Key) -> Move? {
+  proved require are_in_order(moves)
+  claim if result is some(move) { moves.has(move) and move.from.range().has(key) }
+  claim every move in moves {
     if move.from.range().has(key) { result == move }
   }
 
-  prove every i, move in @moves {
-    every j in 0..i { @moves[j].from.range().last < move.from }
+  prove every i, move in moves {
+    every j in 0..i { moves[j].from.range().last < move.from }
   }
 
-  index = @moves.partition_point(move => move.from <= key)
-  move = try @moves.get(index - 1)
+  index = moves.partition_point(move => move.from <= key)
+  move = try moves.get(index - 1)
   if move.from.range().has(key) { move } else { none }
 }
 
 fn Move.carry(self, key: Key) -> Key {
-  proved require @from.parent() == @to.parent(), @from.range().has(key)
+  proved require @from.level() == @to.level(), @from.range().has(key)
   claim is_carried(key, self, result)
 
-  Key { bits: with_digit(key.bits, @to.level(), @to.number()) }
+  var digits = unpack(@to.bits)
+  own = unpack(key.bits)
+  for index in @to.level().depth..5 { digits[index] = own[index] }
+  Key { bits: pack_digits(digits) }
+}
+
+// Whether these move components of one level, and are sorted by their old keys with none twice.
+pub spec fn are_in_order(moves: [Move]) -> Bool {
+  every i, move in moves {
+    every j in 0..i {
+      moves[j].from.level() == move.from.level() and moves[j].from < move.from
+    }
+  }
 }
 
 // Whether this names the first of the siblings that's at fault, and says what's wrong with it.
@@ -172,7 +185,7 @@ pub spec fn Problem.is_true_of_siblings(self, parent: Key?, siblings: [Key]) -> 
   }
 }
 
-// Whether after is at the same spot in the sibling's new range as before was in its old one.
+// Whether after is at the same spot in the component's new range as before was in its old one.
 pub spec fn is_carried(before: Key, move: Move, after: Key) -> Bool {
   after.bits.value() - move.to.bits.value() == before.bits.value() - move.from.bits.value()
     and after.level() == before.level()

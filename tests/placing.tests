@@ -1,6 +1,12 @@
-import findingaid { Key, Level, Plan, RunItem, first_keys, insert, pack, place_run }
+import findingaid { Key, Level, Move, Plan, RunItem, first_keys, insert, pack, place_run }
 
 fn box(number: Int) -> Key { pack([7, 2, 1, number]) }
+
+fn folder(box_number: Int, number: Int) -> Key { pack([7, 2, 1, box_number, number]) }
+
+fn moved_boxes(numbers: [Int]) -> List<RunItem> {
+  numbers.map(number => RunItem.existing(box(number)))
+}
 
 fn new_items(count: Size) -> List<RunItem> { List.filled(count, RunItem.new) }
 
@@ -40,7 +46,7 @@ test "with too few numbers free, nearby siblings are spread out with the run" {
   expect plan.keys == [box(140), box(160)]
   expect plan.moves().map(move => (move.from, move.to))
     == [(box(110), box(120)), (box(112), box(180))]
-  expect plan.new_key(pack([7, 2, 1, 112, 4])) == pack([7, 2, 1, 180, 4])
+  expect plan.new_key(folder(112, 4)) == folder(180, 4)
   expect plan.new_key(box(200)) == box(200)
 }
 
@@ -71,10 +77,108 @@ test "a run of one new component gives the keys that an insertion gives" (gaps: 
 
 test "a run needs the parent's children in order, and a position among them" {
   run = new_items(each(0, 2))
-  folder = pack([7, 2, 1, 10, 5])
   expect place_boxes([10, 20], 3, run) fails :no_such_position(3)
   expect place_boxes([10, 20], -1, run) fails :no_such_position(-1)
   expect place_boxes([10, 30, 20], 0, run) fails :out_of_order(key) and key == box(20)
   expect place_run(pack([7, 2, 2]), [box(10)], 0, run) fails :not_a_child(key) and key == box(10)
-  expect place_run(folder, [], 0, run) fails :inside_folder(key) and key == folder
+  expect place_run(folder(10, 5), [], 0, run) fails :inside_folder(key) and key == folder(10, 5)
+}
+
+test "a box that's moved among its siblings takes its folder along" {
+  plan = place_boxes([10, 20, 30, 40], 3, moved_boxes([10]))
+  expect plan.keys == [box(35)]
+  expect plan.moves() == [Move { from: box(10), to: box(35) }]
+  expect plan.new_key(box(10)) == box(35) and plan.new_key(folder(10, 5)) == folder(35, 5)
+
+  other = each(pack([7]), pack([7, 2]), pack([7, 2, 1]), box(20), box(30), box(40))
+  expect plan.new_key(other) == other
+}
+
+test "a run that's empty, or already stands there, changes no key" {
+  (numbers, at) = each(
+    (List<Int>(), 0),
+    (List<Int>(), 2),
+    ([10], 0),
+    ([10], 1),
+    ([20, 30], 1),
+    ([20, 30], 2),
+    ([20, 30], 3),
+    ([10, 20, 30, 40], 4),
+  )
+
+  plan = place_boxes([10, 20, 30, 40], at, moved_boxes(numbers))
+  stored = [box(10), folder(10, 5), box(20), box(30), box(40)]
+  expect plan.keys == numbers.map(box) and plan.moves().is_empty()
+  expect stored.map(key => plan.new_key(key)) == stored
+}
+
+test "a run may mix new boxes with boxes from any parents" {
+  run: List<RunItem> = [:existing(pack([8, 1, 1, 9])), :new, :existing(box(40))]
+  plan = place_run(pack([7, 3, 1]), [pack([7, 3, 1, 100]), pack([7, 3, 1, 200])], 1, run)
+  expect plan.keys == [pack([7, 3, 1, 125]), pack([7, 3, 1, 150]), pack([7, 3, 1, 175])]
+  expect plan.new_key(pack([8, 1, 1, 9, 2])) == pack([7, 3, 1, 125, 2])
+  expect plan.new_key(box(40)) == pack([7, 3, 1, 175])
+
+  other = each(box(30), pack([7, 3, 1, 100]), pack([7, 3, 1, 200]), pack([8]))
+  expect plan.new_key(other) == other
+}
+
+test "a series goes to either end of another collection, with all that's in it" {
+  (at, first, second) = each((1, 1256, 1512), (0, 488, 744))
+  plan = place_run(pack([9]), [pack([9, 1000])], at, [:existing(pack([7, 2])), :new])
+  expect plan.keys == [pack([9, first]), pack([9, second])]
+  expect plan.new_key(folder(10, 5)) == pack([9, first, 1, 10, 5])
+}
+
+test "two boxes change places in the numbers that they leave" {
+  plan = place_boxes([1, 2, 3, 4], 1, moved_boxes([3, 2]))
+  expect plan.keys == [box(2), box(3)]
+  expect [box(1), box(2), folder(2, 8), box(3), folder(3, 9), box(4)].map(key => plan.new_key(key))
+    == [box(1), box(3), folder(3, 8), box(2), folder(2, 9), box(4)]
+}
+
+test "one plan moves a box and renumbers its siblings" {
+  plan = place_boxes([1, 2, 3, 4, 5], 1, moved_boxes([5]))
+  wanted = [1, 5, 2, 3, 4].flat_map(number => [box(number), folder(number, 1)])
+  expect wanted.sorted().sorted_by(key => plan.new_key(key)) == wanted
+  expect plan.moves().map(move => move.from) == [5, 1, 2, 3, 4].map(box)
+  for move in plan.moves() {
+    expect move.to.parent() == pack([7, 2, 1])
+    expect plan.new_key(folder(move.from.number(), 1)) == folder(move.to.number(), 1)
+  }
+
+  outside = each(pack([7]), pack([7, 2]), pack([7, 2, 1]), pack([7, 2, 2]), pack([7, 2, 2, 1]))
+  expect plan.new_key(outside) == outside
+}
+
+test "a stray folder among the renumbered siblings is refused, but not one in a box that's moved" {
+  plan = place_boxes([100, 110, 111, 150, 200], 2, moved_boxes([150]))
+  expect plan.new_key(folder(150, 1)) == folder(150, 1) and plan.keys == [box(150)]
+
+  stray = folder(each(101, 125, 151, 199), 1)
+  expect plan.new_key(stray) fails :unlisted_sibling(key) and key == stray
+}
+
+test "an item is refused if it's of another level, given twice, or left out of the children" {
+  wrong = each(folder(10, 5), pack([7, 2, 1]))
+  cousin = pack([8, 1, 1, 9])
+  expect place_boxes([10, 20], 0, [:new, :existing(wrong)]) fails :wrong_level(key) and key == wrong
+  expect place_boxes([10, 20], 0, [
+    :existing(cousin),
+    :new,
+    :existing(cousin),
+  ]) fails :repeated_item(key) and key == cousin
+  expect place_boxes([10, 20], 0, moved_boxes([10, 10])) fails :repeated_item(key)
+    and key == box(10)
+
+  unlisted = each(5, 15, 25)
+  expect place_boxes([10, 20], 0, moved_boxes([20, unlisted])) fails :not_among_children(key)
+    and key == box(unlisted)
+}
+
+test "of several faults, the children's come first, then the position's, then the first item's" {
+  run = moved_boxes([10, 15, 10])
+  expect place_boxes([20, 10], 3, run) fails :out_of_order(_)
+  expect place_boxes([10, 20], 3, run) fails :no_such_position(3)
+  expect place_boxes([10, 20], 2, run) fails :not_among_children(_)
 }
