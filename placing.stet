@@ -86,6 +86,17 @@ pub fn Plan.moves(self) -> List<Move> {
   if @renumbering is some(renumbering) { @moved + renumbering.moves } else { @moved }
 }
 
+// Returns the ranges of stored keys to rewrite, in order and not overlapping.
+pub fn Plan.ranges(self) -> List<Range> {
+  ranges = @moved.map(move => move.from.range())
+  renumbered = @renumbering?.range() else return ranges
+
+  // A component that's moved from among the renumbered siblings is in their range already.
+  ranges.filter(range => range.last < renumbered.first)
+    + [renumbered]
+    + ranges.filter(range => renumbered.last < range.first)
+}
+
 // Returns what any key from before the plan becomes. Like a renumbering, it fails for a key among
 // the renumbered siblings that's under no given component.
 pub fn Plan.new_key(self, key: Key) -> Key fails Problem {

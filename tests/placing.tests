@@ -1,4 +1,4 @@
-import findingaid { Key, Level, Move, Plan, RunItem, first_keys, insert, pack, place_run }
+import findingaid { Key, Level, Move, Plan, Range, RunItem, first_keys, insert, pack, place_run }
 
 fn box(number: Int) -> Key { pack([7, 2, 1, number]) }
 
@@ -22,7 +22,7 @@ fn expect_even_gaps(numbers: [Int]) {
 test "200 new boxes go evenly among 100, and no stored key changes" {
   boxes = first_keys(pack([7, 2, 1]), 100)
   plan = place_run(pack([7, 2, 1]), boxes, 50, new_items(200))
-  expect plan.keys.size == 200 and plan.moves().is_empty()
+  expect plan.keys.size == 200 and plan.moves().is_empty() and plan.ranges().is_empty()
   expect boxes.map(key => plan.new_key(key)) == boxes
   expect_even_gaps(([boxes[49]] + plan.keys + [boxes[50]]).map(key => key.number()))
 }
@@ -88,6 +88,7 @@ test "a box that's moved among its siblings takes its folder along" {
   plan = place_boxes([10, 20, 30, 40], 3, moved_boxes([10]))
   expect plan.keys == [box(35)]
   expect plan.moves() == [Move { from: box(10), to: box(35) }]
+  expect plan.ranges() == [box(10).range()]
   expect plan.new_key(box(10)) == box(35) and plan.new_key(folder(10, 5)) == folder(35, 5)
 
   other = each(pack([7]), pack([7, 2]), pack([7, 2, 1]), box(20), box(30), box(40))
@@ -108,7 +109,7 @@ test "a run that's empty, or already stands there, changes no key" {
 
   plan = place_boxes([10, 20, 30, 40], at, moved_boxes(numbers))
   stored = [box(10), folder(10, 5), box(20), box(30), box(40)]
-  expect plan.keys == numbers.map(box) and plan.moves().is_empty()
+  expect plan.keys == numbers.map(box) and plan.moves().is_empty() and plan.ranges().is_empty()
   expect stored.map(key => plan.new_key(key)) == stored
 }
 
@@ -118,9 +119,10 @@ test "a run may mix new boxes with boxes from any parents" {
   expect plan.keys == [pack([7, 3, 1, 125]), pack([7, 3, 1, 150]), pack([7, 3, 1, 175])]
   expect plan.new_key(pack([8, 1, 1, 9, 2])) == pack([7, 3, 1, 125, 2])
   expect plan.new_key(box(40)) == pack([7, 3, 1, 175])
+  expect plan.ranges() == [box(40).range(), pack([8, 1, 1, 9]).range()]
 
   other = each(box(30), pack([7, 3, 1, 100]), pack([7, 3, 1, 200]), pack([8]))
-  expect plan.new_key(other) == other
+  expect plan.new_key(other) == other and not plan.ranges().any(range => range.has(other))
 }
 
 test "a series goes to either end of another collection, with all that's in it" {
@@ -149,6 +151,17 @@ test "one plan moves a box and renumbers its siblings" {
 
   outside = each(pack([7]), pack([7, 2]), pack([7, 2, 1]), pack([7, 2, 2]), pack([7, 2, 2, 1]))
   expect plan.new_key(outside) == outside
+}
+
+test "the renumbered siblings have one range, in order among those of the moved boxes" {
+  (earlier, later) = (pack([6, 1, 1, 9]), pack([8, 1, 1, 9]))
+  run = [later, box(300), box(150), earlier, box(50)].map(key => RunItem.existing(key))
+  plan = place_boxes([50, 100, 110, 111, 150, 200, 300], 3, run)
+  renumbered = Range { first: box(101), last: folder(199, 0xffff_ffff) }
+  expect plan.ranges()
+    == [earlier.range(), box(50).range(), renumbered, box(300).range(), later.range()]
+  expect plan.moves().map(move => move.from)
+    == [earlier, box(50), box(150), box(300), later, box(110), box(111)]
 }
 
 test "a stray folder among the renumbered siblings is refused, but not one in a box that's moved" {
