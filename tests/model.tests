@@ -1,5 +1,5 @@
 // Compares the keys with a plain outline, whose order and nesting come from its lines alone.
-import findingaid { Key, insert }
+import findingaid { Key, Level, Plan, RunItem, insert, pack, place_run }
 
 // A line is inside the nearest one above it that has a smaller depth.
 data Line { depth: Int, key: Key }
@@ -30,6 +30,62 @@ fn add_line(edit lines: List<Line>, index: Int, depth: Int) -> Bool {
       lines.insert(index, Line { depth, key })
       true
     }
+  }
+}
+
+// Puts a run just above the line at index, as cutting and pasting would. An item is the index of a
+// line at this depth, or none for a new one. It returns whether that took a renumbering.
+fn place_lines(edit lines: List<Line>, index: Int, depth: Int, items: [Int?]) -> Bool {
+  parent = parent_line(lines, index, depth)
+  (start, end) = if parent is some(at) { (at, end_of_contents(lines, at)) } else { (0, lines.size) }
+  children = lines[start..end].filter(line => line.depth == depth).map(line => line.key)
+  position = lines[start..index].count(line => line.depth == depth)
+  run = items.map(item => if item is some(at) { RunItem.existing(lines[at].key) } else { :new })
+  plan = place_run(parent.map(at => lines[at].key), children, position, run)
+  expect_the_ranges_to_fit(lines, plan)
+
+  for edit line in lines { line.key = plan.new_key(line.key) }
+  var pasted = List<Line>(), cut = Set<Int>()
+  for number, item in items {
+    if item is some(first) {
+      expect lines[first].key == plan.keys[number]
+      for at in first..end_of_contents(lines, first) {
+        pasted.push(lines[at])
+        cut.add(at)
+      }
+    } else {
+      pasted.push(Line { depth, key: plan.keys[number] })
+    }
+  }
+
+  var above = List<Line>(), below = List<Line>()
+  for at, line in lines {
+    if cut.has(at) { continue }
+    if at < index { above.push(line) } else { below.push(line) }
+  }
+
+  lines = above + pasted + below
+  plan.moves().size > items.count(item => item is not none)
+}
+
+// A line is in a range, and may change, just if it's under a listed component.
+fn expect_the_ranges_to_fit(lines: [Line], plan: Plan) {
+  ranges = plan.ranges()
+  for index in 1..ranges.size { expect ranges[index - 1].last < ranges[index].first }
+
+  var wanted = lines.map(line => line.key), listed = Set<Int>()
+  for move in plan.moves() {
+    first = lines.find_where(line => line.key == move.from) else panic("no such component")
+    for at in first..end_of_contents(lines, first) {
+      expect not listed.has(at)
+      listed.add(at)
+      wanted[at] = pack(move.to.place() + lines[at].key.place()[lines[first].depth..])
+    }
+  }
+
+  for at, line in lines {
+    expect plan.new_key(line.key) == wanted[at]
+    expect ranges.any(range => range.has(line.key)) == listed.has(at)
   }
 }
 
@@ -85,4 +141,78 @@ test "keys agree with an outline through renumberings at each level" {
   }
 
   expect renumberings >= 5
+}
+
+// Returns an outline that has these numbers at one depth, under two parents where there can be two.
+// Everything else is an only child.
+fn crowded_outline(above: [Int], depth: Int, numbers: [Int]) -> List<Line> {
+  var lines = List<Line>()
+  if above.size == 5 { return lines }
+
+  is_crowded = above.size == depth - 1
+  has_cousins = above.size == depth - 2
+  for number in if is_crowded { numbers } else if has_cousins { [1, 2] } else { [3] } {
+    place = above + [number]
+    lines.push(Line { depth: place.size, key: pack(place) })
+    lines.append(crowded_outline(place, depth, numbers))
+  }
+
+  lines
+}
+
+fn lines_at_depth(lines: [Line], depth: Int) -> List<Int> {
+  List.filled_by(lines.size, index => index).filter(index => lines[index].depth == depth)
+}
+
+test "keys agree with an outline, for every run of up to three items among crowded siblings" {
+  depth = each(1..=5)
+  last = Level.all[depth - 1].max_number
+  numbers = each([1, 2, 3, 4], [2, 3, 5, 900], [7, last - 3, last - 1, last])
+  original = crowded_outline([], depth, numbers)
+  candidates = lines_at_depth(original, depth)
+  spots = candidates[..4] + [end_of_contents(original, candidates[3])]
+
+  var runs = [List<Int?>()].list(), renumberings = 0
+  for size in 0..3 {
+    for run in runs.filter(run => run.size == size) {
+      runs.push(run + [none])
+      for at in candidates.first_items(5) {
+        if not run.has(at) { runs.push(run + [at]) }
+      }
+    }
+  }
+
+  for run in runs {
+    for spot in spots {
+      var lines = copy original
+      if place_lines(edit lines, spot, depth, run) { renumberings += 1 }
+      expect_keys_to_agree(lines)
+    }
+  }
+
+  expect renumberings >= 50
+}
+
+type Picks = List<u8?> where it.size <= 12
+type Runs = List<(u8, Bool, Picks)> where it.size <= 20
+
+test "keys agree with an outline, whatever runs are placed" (first_depth: u8, runs: Runs) {
+  var lines = crowded_outline([], 1 + first_depth % 5, [1, 2, 3, 5, 8, 9, 10, 40, 41, 300])
+  for (pick, goes_inside, picks) in runs {
+    // The run goes after this line's contents, or is first inside it.
+    index = Int(pick) % lines.size
+    is_inside = goes_inside and lines[index].depth < 5
+    depth = lines[index].depth + Int(is_inside)
+    spot = if is_inside { index + 1 } else { end_of_contents(lines, index) }
+
+    var unused = lines_at_depth(lines, depth), items = List<Int?>()
+    for item in picks {
+      items.push(
+        if item is some(n) and unused.size > 0 { unused.remove(n % unused.size) } else { none }
+      )
+    }
+
+    _ = place_lines(edit lines, spot, depth, items)
+    expect_keys_to_agree(lines)
+  }
 }
