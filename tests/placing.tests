@@ -54,24 +54,85 @@ test "with too few numbers free, nearby siblings are spread out with the run" {
 type Gap = Int where 0 <= it <= 12
 type Gaps = List<Gap> where it.size <= 40
 
-test "a run of one new component gives the keys that an insertion gives" (gaps: Gaps, pick: u8) {
+// Returns siblings at each level in turn, crowded at the front or at the back of their parent.
+fn crowded_family(gaps: Gaps) -> (Key?, Level, List<Key>) {
   above = each(List<Int>(), [7], [7, 2], [7, 2, 1], [7, 2, 1, 14])
-  parent = pack(above + [1]).parent()
-  from_the_back = each(false, true)
+  level = Level.all[above.size]
+  is_at_the_back = each(false, true)
   var siblings = List<Key>(), offset = 0
   for gap in gaps {
     offset += if gap < 6 { 1 } else { 1 << (2 * (gap - 6)) }
-    number = if from_the_back { Level.all[above.size].max_number + 1 - offset } else { offset }
-    siblings.push(pack(above + [number]))
+    siblings.push(
+      pack(above + [if is_at_the_back { level.max_number + 1 - offset } else { offset }])
+    )
   }
 
-  siblings.sort()
+  (pack(above + [1]).parent(), level, siblings.sorted())
+}
+
+test "a run of one new component gives the keys that an insertion gives" (gaps: Gaps, pick: u8) {
+  (parent, _, siblings) = crowded_family(gaps)
   at = pick % (siblings.size + 1)
   plan = place_run(parent, siblings, at, [:new])
   match insert(parent, siblings, at) {
     :fits(key) => expect plan.keys == [key] and plan.moves().is_empty()
     :needs_renumbering(key, renumbering) =>
       expect plan.keys == [key] and plan.moves() == renumbering.moves
+  }
+}
+
+test "a run is spaced as the rules say, and renumbers only if too few numbers are free" (
+  gaps: Gaps,
+  pick: u8,
+  picks: List<u8?>,
+) {
+  (parent, level, children) = crowded_family(gaps)
+  at = pick % (children.size + 1)
+  var staying = copy children, run = List<RunItem>()
+  for item in picks {
+    run.push(
+      if item is some(n) and staying.size > 0 {
+        :existing(staying.remove(n % staying.size))
+      } else {
+        :new
+      }
+    )
+  }
+
+  plan = place_run(parent, children, at, run)
+  position = staying.count(key => children[..at].has(key))
+  stays = staying.map(key => RunItem.existing(key))
+  if stays[..position] + run + stays[position..] == children.map(key => RunItem.existing(key)) {
+    expect plan.keys == children[position..position + run.size] and plan.moves().is_empty()
+    return
+  }
+
+  limit = level.max_number + 1
+  edges = [0] + staying.map(key => key.number()) + [limit]
+  (low, high) = (edges[position], edges[position + 1])
+  numbers = plan.keys.map(key => key.number())
+  renumbered = plan.moves().filter(move => staying.has(move.from))
+  expect renumbered.is_empty() == (high - low - 1 >= run.size)
+
+  if renumbered.size > 0 {
+    first = staying.find(renumbered[0].from) else panic("it was just found")
+    expect renumbered.map(move => move.from) == staying[first..first + renumbered.size]
+    spread = renumbered.map(move => move.to.number())
+    expect_even_gaps(
+      [edges[first]]
+        + spread[..position - first]
+        + numbers
+        + spread[position - first..]
+        + [edges[first + spread.size + 1]]
+    )
+  } else if (low == 0) == (high == limit) {
+    expect_even_gaps([low] + numbers + [high])
+  } else {
+    var step = if level is :box | :folder { 65_536 } else { 256 }
+    while (run.size + 1) * step > high - low { step -= 1 }
+    steps = List.filled_by(run.size, index => (index + 1) * step)
+    expect numbers
+      == if low == 0 { steps.reversed().map(n => high - n) } else { steps.map(n => low + n) }
   }
 }
 
