@@ -1,5 +1,5 @@
 // Tries the package on large finding aids, and prints how long each job took.
-import findingaid { Key, between, first_keys, insert, pack }
+import findingaid { Key, RunItem, between, first_keys, insert, pack, place_run }
 import random
 
 data Wrong { what: Text }
@@ -112,6 +112,64 @@ fn fill_a_collection() {
   fail Wrong { what: "a full collection took another series" }
 }
 
+// Every series is there, so only the number that the last one leaves is free.
+fn rotate_a_full_collection() {
+  collection = pack([7])
+  series = first_keys(collection, 0xf_ffff)
+  last = series[series.size - 1]
+  started = Clock.monotonic()
+  plan = place_run(collection, series, 0, [:existing(last)])
+  Console.print(
+    "moved the last of {series.size} series to the front in {Clock.monotonic() - started}"
+  )
+  ensure(plan.keys == [pack([7, 1])], "the last series didn't become the first")
+  ensure(
+    series.map(key => plan.new_key(key)) == series[1..] + series[..1],
+    "the other series didn't go up by one",
+  )
+
+  for item in [RunItem.existing(pack([8, 1])), :new] {
+    _ = place_run(collection, series, 0, [item]) catch :too_many_siblings(:series) { continue }
+    fail Wrong { what: "a full collection took a run" }
+  }
+}
+
+// The run is shuffled, comes from two collections, and fills its parent.
+fn move_a_million() {
+  collection = pack([7])
+  series = first_keys(collection, 0x7_ffff)
+  var moving = series[1000..] + first_keys(pack([8]), 0x8_0000), rng = random.new(1)
+  rng.shuffle(edit moving)
+
+  started = Clock.monotonic()
+  plan = place_run(collection, series, 500, moving.map(key => RunItem.existing(key)))
+  planned = Clock.monotonic()
+  after = (series[..500] + moving + series[500..1000]).map(key => plan.new_key(key))
+  Console.print(
+    "planned {moving.size} moves in {planned - started}, and applied them in {Clock.monotonic() - planned}"
+  )
+  ensure(after == first_keys(collection, 0xf_ffff), "the moved series are out of order")
+  ensure(plan.ranges().size == 1 + 0x8_0000, "the moved series have the wrong ranges")
+}
+
+// Places runs in the middle of evenly spaced series, and limits the siblings that they renumber.
+fn place_repeatedly(size: Size, runs: Size, run_size: Size, most_moved: Int) {
+  collection = pack([7])
+  var series = first_keys(collection, size), moved = 0
+  for _ in 0..runs {
+    at = series.size / 2
+    plan = place_run(collection, series, at, List.filled(run_size, RunItem.new))
+    kept = series.map(key => plan.new_key(key))
+    series = kept[..at] + plan.keys + kept[at..]
+    moved += plan.moves().size
+  }
+
+  job = "placing {runs.with_noun("run", "runs")} of {run_size} among {size} series"
+  Console.print("{job} moved {moved} siblings")
+  ensure(series.is_sorted() and Set.of(series).size == series.size, "{job} lost their order")
+  ensure(moved <= most_moved, "{job} moved too many siblings")
+}
+
 fn main() {
   sort_a_million()
   for spot in Spot.all {
@@ -123,4 +181,10 @@ fn main() {
   half_fill_a_collection()
   crowd_a_collection()
   fill_a_collection()
+  rotate_a_full_collection()
+  move_a_million()
+  place_repeatedly(100_000, 1, 50, 8)
+  place_repeatedly(100_000, 1, 5000, 2048)
+  place_repeatedly(600_000, 1, 200, 512)
+  place_repeatedly(100, 100, 200, 200_000)
 }
