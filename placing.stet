@@ -14,10 +14,30 @@ pub type Plan {
   // This is of the staying children alone, though its range may hold some that are moved.
   renumbering: Renumbering?,
 }
+  claim are_in_order(@moved)
+  claim every move in @moved { move.from.level() == move.to.level() }
 
 // Plans to put a run among parent's children, after the staying ones that are before position at.
 // children has the keys of them all in order, including any in the run, and at counts those too.
 pub fn place_run(parent: Key?, children: [Key], at: Int, run: [RunItem]) -> Plan fails Problem {
+  spec size_after = staying_of(children, run).size + run.size
+
+  claim succeeds
+    == (can_have_children(parent)
+      and are_children(parent, children)
+      and 0 <= at <= children.size
+      and is_run_for(parent, children, run)
+      and size_after <= max_children(parent))
+
+  claim if fails problem {
+    problem.is_true_of_siblings(parent, children)
+      or problem.is_true_of_count(parent, size_after)
+      or problem.is_true_of_run(parent, children, run)
+      or (problem is :no_such_position(position)
+        and position == at
+        and not 0 <= at <= children.size)
+  }
+
   family = Family.of(parent)
   _ = family.numbers_of(children)
   if not 0 <= at <= children.size { fail :no_such_position(at) }
@@ -37,8 +57,19 @@ pub fn place_run(parent: Key?, children: [Key], at: Int, run: [RunItem]) -> Plan
 
 // Returns the keys of the run's existing components, and fails at the first that can't go here.
 fn Family.existing_keys(self, children: [Key], run: [RunItem]) -> Set<Key> {
+  proved require are_children(@parent, children)
+  claim succeeds == is_run_for(@parent, children, run)
+  claim if succeeds {
+    every key: Key { result.has(key) == run.has(:existing(key)) }
+  }
+
+  claim if fails problem { problem.is_true_of_run(@parent, children, run) }
+
   var keys = Set<Key>()
-  for item in run {
+  for index, item in run {
+    invariant is_run_for(@parent, children, run[..index])
+    invariant every key: Key { keys.has(key) == run[..index].has(:existing(key)) }
+
     :existing(key) = item else continue
     if key.level() != @level { fail Problem.wrong_level(key) }
     if keys.has(key) { fail Problem.repeated_item(key) }
@@ -53,14 +84,32 @@ fn Family.existing_keys(self, children: [Key], run: [RunItem]) -> Set<Key> {
 }
 
 fn is_among(sorted_keys: [Key], key: Key) -> Bool {
+  proved require every i, other in sorted_keys {
+    every j in 0..i { sorted_keys[j] < other }
+  }
+
+  claim result == sorted_keys.has(key)
+
   sorted_keys.get(sorted_keys.partition_point(other => other < key)) == key
 }
 
 fn is_run_of(run: [RunItem], keys: [Key]) -> Bool { run == keys.map(key => RunItem.existing(key)) }
 
 fn moves_of(run: [RunItem], keys: [Key]) -> List<Move> {
+  require run.size == keys.size
+  proved require has_no_repeats(run)
+  claim are_moves_of(result, run, keys)
+  claim every i, move in result {
+    every j in 0..i { result[j].from < move.from }
+  }
+
   var moves = List<Move>()
   for index, item in run {
+    invariant are_moves_of(moves, run[..index], keys)
+    invariant every i, move in moves {
+      every j in 0..i { moves[j].from != move.from }
+    }
+
     if item is :existing(from) { moves.push(Move { from, to: keys[index] }) }
   }
 
@@ -70,6 +119,17 @@ fn moves_of(run: [RunItem], keys: [Key]) -> List<Move> {
 
 // Returns keys for count more children at a position, with a renumbering if too few are free there.
 fn Family.find_room(self, siblings: [Key], at: Size, count: Size) -> (List<Key>, Renumbering?) {
+  require at <= siblings.size, 1 <= count < @limit() - siblings.size
+  proved require are_children(@parent, siblings)
+  claim result.0.size == count and are_children(@parent, result.0)
+  claim every key in result.0 {
+    if result.1 is some(renumbering) {
+      renumbering.makes_room(@parent, siblings, at, key)
+    } else {
+      fits_between(key, @parent, siblings.get(at - 1), siblings.get(at))
+    }
+  }
+
   low = siblings.get(at - 1)?.number() else 0
   high = siblings.get(at)?.number() else @limit()
   if numbering.pick_run(low, high, count, @limit()) is some(free) {
@@ -104,4 +164,49 @@ pub fn Plan.new_key(self, key: Key) -> Key fails Problem {
 
   renumbering = @renumbering else return key
   renumbering.new_key(key)
+}
+
+pub spec fn staying_of(children: [Key], run: [RunItem]) -> [Key] {
+  children.filter(key => not run.has(:existing(key)))
+}
+
+// Whether each existing item is given once, is at the level of parent's children, and is among
+// those that are given if it's one of them.
+pub spec fn is_run_for(parent: Key?, children: [Key], run: [RunItem]) -> Bool {
+  has_no_repeats(run) and every item in run {
+    if item is :existing(key) {
+      key.level().depth == place_of(parent).size + 1
+        and if key.parent() == parent { children.has(key) }
+    }
+  }
+}
+
+spec fn has_no_repeats(run: [RunItem]) -> Bool {
+  every i, item in run {
+    every j in 0..i { item == :new or run[j] != item }
+  }
+}
+
+// Whether these take each existing item to the key at its position, and move nothing else.
+spec fn are_moves_of(moves: [Move], run: [RunItem], keys: [Key]) -> Bool {
+  run.size <= keys.size
+    and (every i, item in run {
+      if item is :existing(from) { moves.has(Move { from, to: keys[i] }) }
+    })
+    and (every move in moves {
+      any i, item in run { item == :existing(move.from) and move.to == keys[i] }
+    })
+}
+
+// Whether this names the first of the items that's at fault, and says what's wrong with it.
+pub spec fn Problem.is_true_of_run(self, parent: Key?, children: [Key], run: [RunItem]) -> Bool {
+  any i, item in run {
+    is_run_for(parent, children, run[..i]) and match self {
+      :wrong_level(key) => item == :existing(key) and key.level().depth != place_of(parent).size + 1
+      :repeated_item(key) => item == :existing(key) and run[..i].has(item)
+      :not_among_children(key) =>
+        item == :existing(key) and key.parent() == parent and not children.has(key)
+      else => false
+    }
+  }
 }

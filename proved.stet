@@ -7,7 +7,7 @@ import codec
 import u128 { U128 }
 import ./findingaid {
   Key, Level, pack, Move, Range, Renumbering, between, first_keys, insert, is_carried, max_children,
-  move_over,
+  move_over, Plan, RunItem, place_run,
 }
 
 // Finding-aid order: a component comes before its contents, and siblings go by their numbers.
@@ -388,6 +388,8 @@ pub fn no_argument_makes_a_caller_panic(
   siblings: [Key],
   range: Range,
   renumbering: Renumbering,
+  run: [RunItem],
+  plan: Plan,
 ) {
   claim never panics
 
@@ -396,6 +398,9 @@ pub fn no_argument_makes_a_caller_panic(
   _ = between(parent, left, right) catch _ {}
   _ = insert(parent, siblings, number) catch _ {}
   _ = renumbering.new_key(key) catch _ {}
+  _ = place_run(parent, siblings, number, run) catch _ {}
+  _ = plan.new_key(key) catch _ {}
+  _ = (plan.moves(), plan.ranges())
   _ = (renumbering.range(), key.range(), range.has(key))
   _ = (key.place(), key.level(), key.number(), key.parent())
   _ = (key.text(), Key.read(text), Key.from_bits(bits))
