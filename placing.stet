@@ -16,6 +16,9 @@ pub type Plan {
 }
   claim are_in_order(@moved)
   claim every move in @moved { move.from.level() == move.to.level() }
+  claim if @renumbering is some(renumbering) {
+    every move in @moved { move.from.level() == renumbering.lowest.level() }
+  }
 
 // Plans to put a run among parent's children, after the staying ones that are before position at.
 // children has the keys of them all in order, including any in the run, and at counts those too.
@@ -29,6 +32,7 @@ pub fn place_run(parent: Key?, children: [Key], at: Int, run: [RunItem]) -> Plan
       and is_run_for(parent, children, run)
       and size_after <= max_children(parent))
 
+  claim if succeeds { result.places(parent, children, at, run) }
   claim if fails problem {
     problem.is_true_of_siblings(parent, children)
       or problem.is_true_of_count(parent, size_after)
@@ -45,9 +49,12 @@ pub fn place_run(parent: Key?, children: [Key], at: Int, run: [RunItem]) -> Plan
   leaving = family.existing_keys(children, run)
   before = children[..at].filter(key => not leaving.has(key))
   staying = before + children[at..].filter(key => not leaving.has(key))
+  prove before == staying_of(children[..at], run)
+  prove staying == staying_of(children, run)
   if staying.size + run.size > family.level.max_number { fail :too_many_siblings(family.level) }
 
   if children.slice(before.size, before.size + run.size) is some(there) and is_run_of(run, there) {
+    proof a_run_in_place_has_room(parent, children, before.size, run)
     return Plan { keys: there, moved: [], renumbering: none }
   }
 
@@ -122,13 +129,7 @@ fn Family.find_room(self, siblings: [Key], at: Size, count: Size) -> (List<Key>,
   require at <= siblings.size, 1 <= count < @limit() - siblings.size
   proved require are_children(@parent, siblings)
   claim result.0.size == count and are_children(@parent, result.0)
-  claim every key in result.0 {
-    if result.1 is some(renumbering) {
-      renumbering.makes_room(@parent, siblings, at, key)
-    } else {
-      fits_between(key, @parent, siblings.get(at - 1), siblings.get(at))
-    }
-  }
+  claim every key in result.0 { has_room(@parent, siblings, at, key, result.1) }
 
   low = siblings.get(at - 1)?.number() else 0
   high = siblings.get(at)?.number() else @limit()
@@ -148,13 +149,34 @@ pub fn Plan.moves(self) -> List<Move> {
 
 // Returns the ranges of stored keys to rewrite, in order and not overlapping.
 pub fn Plan.ranges(self) -> List<Range> {
+  claim are_apart(result)
+  claim every key: Key { result.any(range => range.has(key)) == @rewrites(key) }
+
   ranges = @moved.map(move => move.from.range())
+  prove are_apart(ranges)
+  prove every key: Key {
+    ranges.any(range => range.has(key)) == any move in @moved { move.from.range().has(key) }
+  }
+
   renumbered = @renumbering?.range() else return ranges
 
   // A component that's moved from among the renumbered siblings is in their range already.
-  ranges.filter(range => range.last < renumbered.first)
-    + [renumbered]
-    + ranges.filter(range => renumbered.last < range.first)
+  prove every move in @moved { move.from.range().is_inside_or_apart_from(renumbered) }
+  around(ranges, renumbered)
+}
+
+// Returns these ranges with one more in its place, and without those that are inside it.
+fn around(ranges: [Range], outer: Range) -> List<Range> {
+  proved require are_apart(ranges), outer.first <= outer.last
+  proved require every range in ranges { range.is_inside_or_apart_from(outer) }
+  claim are_apart(result)
+  claim every key: Key {
+    result.any(range => range.has(key)) == (outer.has(key) or ranges.any(range => range.has(key)))
+  }
+
+  ranges.filter(range => range.last < outer.first)
+    + [outer]
+    + ranges.filter(range => outer.last < range.first)
 }
 
 // Returns what any key from before the plan becomes. Like a renumbering, it fails for a key among
@@ -164,6 +186,56 @@ pub fn Plan.new_key(self, key: Key) -> Key fails Problem {
 
   renumbering = @renumbering else return key
   renumbering.new_key(key)
+}
+
+// Whether this puts the run at position at, and leaves the staying children in order around it.
+pub spec fn Plan.places(self, parent: Key?, children: [Key], at: Int, run: [RunItem]) -> Bool {
+  if not (0 <= at <= children.size and @keys.size == run.size) { return false }
+
+  staying = staying_of(children, run)
+  position = staying_of(children[..at], run).size
+  is_in_place = @moved.is_empty()
+    and @renumbering is none
+    and every i, item in run { item == :existing(@keys[i]) }
+
+  are_children(parent, @keys)
+    and (is_in_place or are_moves_of(@moved, run, @keys))
+    and (@renumbering is none or run.size > 0)
+    and every key in @keys { has_room(parent, staying, position, key, @renumbering) }
+}
+
+// Whether key comes at this position among the siblings, after any renumbering.
+pub spec fn has_room(
+  parent: Key?,
+  siblings: [Key],
+  at: Int,
+  key: Key,
+  renumbering: Renumbering?,
+) -> Bool {
+  if renumbering is some(needed) {
+    needed.makes_room(parent, siblings, at, key)
+  } else {
+    every i, sibling in siblings {
+      if i < at { sibling < key } else { key < sibling }
+    }
+  }
+}
+
+// Whether key is under a component that's moved, or among the renumbered siblings.
+pub spec fn Plan.rewrites(self, key: Key) -> Bool {
+  (any move in @moved { move.from.range().has(key) })
+    or (@renumbering is some(renumbering) and renumbering.range().has(key))
+}
+
+// Whether these are in order, and don't overlap.
+pub spec fn are_apart(ranges: [Range]) -> Bool {
+  every i, range in ranges {
+    range.first <= range.last and every j in 0..i { ranges[j].last < range.first }
+  }
+}
+
+spec fn Range.is_inside_or_apart_from(self, outer: Range) -> Bool {
+  @last < outer.first or outer.last < @first or (outer.first <= @first and @last <= outer.last)
 }
 
 pub spec fn staying_of(children: [Key], run: [RunItem]) -> [Key] {
@@ -209,4 +281,25 @@ pub spec fn Problem.is_true_of_run(self, parent: Key?, children: [Key], run: [Ru
       else => false
     }
   }
+}
+
+proof fn a_run_in_place_has_room(parent: Key?, children: [Key], start: Int, run: [RunItem]) {
+  spec end = start + run.size
+
+  require are_children(parent, children), 0 <= start <= end <= children.size
+  require every i, item in run { item == :existing(children[start + i]) }
+
+  claim every key in children[start..end] {
+    has_room(parent, staying_of(children, run), start, key, none)
+  }
+
+  prove every i, child in children { run.has(:existing(child)) == (start <= i < end) } by {
+    if start <= i < end { prove run[i - start] == :existing(child) }
+  }
+
+  prove staying_of(children[..start], run) == children[..start]
+  prove staying_of(children[start..end], run).is_empty()
+  prove staying_of(children[end..], run) == children[end..]
+  prove children == children[..start] + children[start..end] + children[end..]
+  prove staying_of(children, run) == children[..start] + children[end..]
 }

@@ -16,7 +16,7 @@ pub type Renumbering {
   lowest: Key,
   highest: Key,
 }
-  claim @lowest.parent() == @highest.parent()
+  claim @lowest.parent() == @highest.parent() and @lowest <= @highest
   claim every move in @moves { @spans(move.from) and @spans(move.to) }
   claim every i, move in @moves {
     every j in 0..i { @moves[j].from < move.from and @moves[j].to < move.to }
