@@ -10,9 +10,9 @@ pub type Plan {
   // The key of each item, in the run's order.
   pub readonly keys: List<Key>,
   // The run's existing components, sorted by their old keys.
-  moved: List<Move>,
+  internal readonly moved: List<Move>,
   // This is of the staying children alone, though its range may hold some that are moved.
-  renumbering: Renumbering?,
+  internal readonly renumbering: Renumbering?,
 }
   claim are_in_order(@moved)
   claim every move in @moved { move.from.level() == move.to.level() }
@@ -182,6 +182,8 @@ fn around(ranges: [Range], outer: Range) -> List<Range> {
 // Returns what any key from before the plan becomes. Like a renumbering, it fails for a key among
 // the renumbered siblings that's under no given component.
 pub fn Plan.new_key(self, key: Key) -> Key fails Problem {
+  claim if fails problem { problem == :unlisted_sibling(key) }
+
   if move_over(@moved, key) is some(move) { return move.carry(key) }
 
   renumbering = @renumbering else return key
@@ -198,7 +200,9 @@ pub spec fn Plan.places(self, parent: Key?, children: [Key], at: Int, run: [RunI
     and @renumbering is none
     and every i, item in run { item == :existing(@keys[i]) }
 
-  are_children(parent, @keys)
+  are_children(parent, children)
+    and is_run_for(parent, children, run)
+    and are_children(parent, @keys)
     and (is_in_place or are_moves_of(@moved, run, @keys))
     and (@renumbering is none or run.size > 0)
     and every key in @keys { has_room(parent, staying, position, key, @renumbering) }

@@ -7,7 +7,7 @@ import codec
 import u128 { U128 }
 import ./findingaid {
   Key, Level, pack, Move, Range, Renumbering, between, first_keys, insert, is_carried, max_children,
-  move_over, Plan, RunItem, place_run,
+  move_over, Plan, RunItem, place_run, staying_of, has_room, are_children,
 }
 
 // Finding-aid order: a component comes before its contents, and siblings go by their numbers.
@@ -322,6 +322,200 @@ pub proof fn a_fitting_insertion_lands_at_its_position(
       sibling_ranges_are_apart(key, sibling, old_key)
     }
   }
+}
+
+// The laws that require `plan.places(…)` hold for each plan that place_run returns, since it claims
+// just that.
+
+// Whether key is one of the run's existing items, or is inside one.
+spec fn is_in_run(run: [RunItem], key: Key) -> Bool {
+  any item in run { item is :existing(from) and from.range().has(key) }
+}
+
+spec fn is_inside(parent: Key?, key: Key) -> Bool {
+  if parent is some(outer) { outer < key <= outer.range().last } else { true }
+}
+
+// Whether a catalog can hold this key, if these are all of parent's children.
+spec fn can_be_stored(parent: Key?, children: [Key], key: Key) -> Bool {
+  not is_inside(parent, key) or any child in children { child.range().has(key) }
+}
+
+// Whether the old finding aid has this key ahead of the position.
+spec fn is_ahead(parent: Key?, children: [Key], at: Int, key: Key) -> Bool {
+  (parent is some(outer) and key <= outer)
+    or (children.get(at - 1) is some(child) and key <= child.range().last)
+}
+
+pub proof fn a_moved_component_takes_its_contents(
+  plan: Plan,
+  parent: Key?,
+  children: [Key],
+  at: Int,
+  run: [RunItem],
+  index: Int,
+  from: Key,
+  key: Key,
+) {
+  require plan.places(parent, children, at, run)
+  require run.get(index) == :existing(from), from.range().has(key)
+
+  claim is_carried(key, Move { from, to: plan.keys[index] }, plan.new_key(key))
+  claim plan.new_key(key).place() == plan.keys[index].place() + key.place()[from.level().depth..]
+
+  move = Move { from, to: plan.keys[index] }
+  if plan.moved.is_empty() {
+    prove move.to == from and plan.new_key(key) == key
+  } else {
+    prove plan.moved.has(move)
+  }
+
+  prove is_carried(key, move, plan.new_key(key))
+  carrying_keeps_the_numbers_below(move, key, plan.new_key(key))
+}
+
+proof fn carrying_keeps_the_numbers_below(move: Move, key: Key, new_key: Key) {
+  require move.from.level() == move.to.level(),
+    move.from.range().has(key),
+    is_carried(key, move, new_key)
+
+  claim new_key.place() == move.to.place() + key.place()[move.from.level().depth..]
+}
+
+// Outside the run, a plan is just its renumbering.
+proof fn the_rest_is_only_renumbered(
+  plan: Plan,
+  parent: Key?,
+  children: [Key],
+  at: Int,
+  run: [RunItem],
+  key: Key,
+) {
+  require plan.places(parent, children, at, run), not is_in_run(run, key)
+
+  claim move_over(plan.moved, key) is none
+}
+
+pub proof fn a_plan_keeps_the_rest_in_order(
+  plan: Plan,
+  parent: Key?,
+  children: [Key],
+  at: Int,
+  run: [RunItem],
+  a: Key,
+  b: Key,
+) {
+  require plan.places(parent, children, at, run), not is_in_run(run, a), not is_in_run(run, b)
+
+  claim if plan.new_key(a) returns new_a and plan.new_key(b) returns new_b {
+    (new_a < new_b) == (a < b)
+  }
+
+  the_rest_is_only_renumbered(plan, parent, children, at, run, a)
+  the_rest_is_only_renumbered(plan, parent, children, at, run, b)
+  if plan.renumbering is some(renumbering) { renumbering_keeps_the_order(renumbering, a, b) }
+}
+
+pub proof fn a_plan_leaves_other_parents_alone(
+  plan: Plan,
+  parent: Key?,
+  children: [Key],
+  at: Int,
+  run: [RunItem],
+  key: Key,
+) {
+  require plan.places(parent, children, at, run),
+    not is_in_run(run, key),
+    not is_inside(parent, key)
+
+  claim plan.new_key(key) == key and not plan.rewrites(key)
+
+  the_rest_is_only_renumbered(plan, parent, children, at, run, key)
+  if plan.renumbering is some(renumbering) {
+    prove renumbering.makes_room(
+      parent,
+      staying_of(children, run),
+      staying_of(children[..at], run).size,
+      plan.keys[0],
+    )
+    prove not renumbering.range().has(key)
+  }
+}
+
+pub proof fn a_run_lands_at_its_position(
+  plan: Plan,
+  parent: Key?,
+  children: [Key],
+  at: Int,
+  run: [RunItem],
+  placed: Key,
+  key: Key,
+) {
+  require plan.places(parent, children, at, run), plan.keys.has(placed)
+  require can_be_stored(parent, children, key), not is_in_run(run, key)
+
+  claim if is_ahead(parent, children, at, key) {
+    plan.new_key(key) < placed
+  } else {
+    placed.range().last < plan.new_key(key)
+  }
+
+  prove placed.parent() == parent
+
+  if children.find_where(child => child.range().has(key)) is some(index) {
+    child = children[index]
+    prove child.parent() == parent and not run.has(:existing(child))
+    is_ahead_if_its_child_is(parent, children, at, index, key)
+    staying = staying_of(children, run)
+    position = staying_of(children[..at], run).size
+    staying_index = staying_of(children[..index], run).size
+    a_staying_child_keeps_its_side(children, at, run, index)
+    the_rest_is_only_renumbered(plan, parent, children, at, run, key)
+    prove has_room(parent, staying, position, placed, plan.renumbering)
+    if plan.renumbering is some(renumbering) {
+      lands_on_its_side(renumbering, parent, staying, position, placed, staying_index, key)
+    } else if index < at {
+      sibling_ranges_are_apart(child, placed, key)
+    } else {
+      sibling_ranges_are_apart(placed, child, key)
+    }
+  } else {
+    a_plan_leaves_other_parents_alone(plan, parent, children, at, run, key)
+    if parent is some(outer) {
+      a_range_lies_inside_its_parents(outer, placed, placed)
+      a_range_lies_inside_its_parents(outer, placed, placed.range().last)
+      if children.get(at - 1) is some(child) {
+        a_range_lies_inside_its_parents(outer, child, child.range().last)
+      }
+    }
+  }
+}
+
+proof fn is_ahead_if_its_child_is(parent: Key?, children: [Key], at: Int, index: Int, key: Key) {
+  require are_children(parent, children), 0 <= at <= children.size, 0 <= index < children.size
+  require children[index].range().has(key)
+
+  claim is_ahead(parent, children, at, key) == (index < at)
+
+  if parent is some(outer) { a_range_lies_inside_its_parents(outer, children[index], key) }
+  if at > 0 and index < at - 1 {
+    sibling_ranges_are_apart(children[index], children[at - 1], key)
+  }
+
+  if at > 0 and index >= at {
+    sibling_ranges_are_apart(children[at - 1], children[index], key)
+  }
+}
+
+proof fn a_staying_child_keeps_its_side(children: [Key], at: Int, run: [RunItem], index: Int) {
+  spec staying_index = staying_of(children[..index], run).size
+
+  require 0 <= at <= children.size,
+    0 <= index < children.size,
+    not run.has(:existing(children[index]))
+
+  claim staying_of(children, run).get(staying_index) == children[index]
+  claim (staying_index < staying_of(children[..at], run).size) == (index < at)
 }
 
 pub proof fn a_keys_text_reads_back(key: Key) {
