@@ -327,9 +327,11 @@ pub proof fn a_fitting_insertion_lands_at_its_position(
 // The laws that require `plan.places(…)` hold for each plan that place_run returns, since it claims
 // just that.
 
-// Whether key is one of the run's existing items, or is inside one.
+// Whether key is this item's old key, or is inside it.
+spec fn holds(item: RunItem, key: Key) -> Bool { item is :existing(from) and from.range().has(key) }
+
 spec fn is_in_run(run: [RunItem], key: Key) -> Bool {
-  any item in run { item is :existing(from) and from.range().has(key) }
+  any item in run { holds(item, key) }
 }
 
 spec fn is_inside(parent: Key?, key: Key) -> Bool {
@@ -516,6 +518,178 @@ proof fn a_staying_child_keeps_its_side(children: [Key], at: Int, run: [RunItem]
 
   claim staying_of(children, run).get(staying_index) == children[index]
   claim (staying_index < staying_of(children[..at], run).size) == (index < at)
+}
+
+// A stored key never becomes another's, or lands in a new component's range.
+pub proof fn a_plan_gives_no_key_twice(
+  plan: Plan,
+  parent: Key?,
+  children: [Key],
+  at: Int,
+  run: [RunItem],
+  a: Key,
+  b: Key,
+) {
+  require plan.places(parent, children, at, run)
+  require can_be_stored(parent, children, a), can_be_stored(parent, children, b), a != b
+
+  claim plan.new_key(a) != plan.new_key(b)
+
+  if is_in_run(run, a) or is_in_run(run, b) {
+    index = run.find_where(item => holds(item, a) or holds(item, b)) else return
+    only_an_items_contents_land_in_it(plan, parent, children, at, run, index, a)
+    only_an_items_contents_land_in_it(plan, parent, children, at, run, index, b)
+    if run[index] is :existing(from) and from.range().has(a) and from.range().has(b) {
+      a_moved_component_takes_its_contents(plan, parent, children, at, run, index, from, a)
+      a_moved_component_takes_its_contents(plan, parent, children, at, run, index, from, b)
+    }
+  } else {
+    a_plan_accepts_each_stored_key(plan, parent, children, at, run, a)
+    a_plan_accepts_each_stored_key(plan, parent, children, at, run, b)
+    a_plan_keeps_the_rest_in_order(plan, parent, children, at, run, a, b)
+    a_plan_keeps_the_rest_in_order(plan, parent, children, at, run, b, a)
+  }
+}
+
+// So a new component starts with nothing in it.
+pub proof fn only_an_items_contents_land_in_it(
+  plan: Plan,
+  parent: Key?,
+  children: [Key],
+  at: Int,
+  run: [RunItem],
+  index: Int,
+  key: Key,
+) {
+  require plan.places(parent, children, at, run),
+    0 <= index < run.size,
+    can_be_stored(parent, children, key)
+
+  claim plan.keys[index].range().has(plan.new_key(key)) == holds(run[index], key)
+
+  if run.find_where(item => holds(item, key)) is some(own) and run[own] is :existing(from) {
+    a_moved_component_takes_its_contents(plan, parent, children, at, run, own, from, key)
+    if own < index {
+      sibling_ranges_are_apart(plan.keys[own], plan.keys[index], plan.new_key(key))
+    } else if index < own {
+      sibling_ranges_are_apart(plan.keys[index], plan.keys[own], plan.new_key(key))
+    }
+
+    if run[index] is :existing(other) and other.range().has(key) {
+      a_moved_component_takes_its_contents(plan, parent, children, at, run, index, other, key)
+    }
+  } else {
+    a_run_lands_at_its_position(plan, parent, children, at, run, plan.keys[index], key)
+  }
+}
+
+pub proof fn a_plan_accepts_each_stored_key(
+  plan: Plan,
+  parent: Key?,
+  children: [Key],
+  at: Int,
+  run: [RunItem],
+  key: Key,
+) {
+  require plan.places(parent, children, at, run), can_be_stored(parent, children, key)
+
+  claim plan.new_key(key) succeeds
+
+  if run.find_where(item => holds(item, key)) is some(index) and run[index] is :existing(from) {
+    a_moved_component_takes_its_contents(plan, parent, children, at, run, index, from, key)
+  } else if plan.renumbering is not none {
+    a_run_lands_at_its_position(plan, parent, children, at, run, plan.keys[0], key)
+  }
+}
+
+// A key's new parent is what its old parent becomes, unless it's one of the run's items.
+pub proof fn only_the_runs_items_change_parent(
+  plan: Plan,
+  parent: Key?,
+  children: [Key],
+  at: Int,
+  run: [RunItem],
+  key: Key,
+) {
+  require plan.places(parent, children, at, run), not run.has(:existing(key))
+
+  claim if plan.new_key(key) returns new_key {
+    new_key.level() == key.level()
+      and if key.parent() is some(outer) { new_key.parent() == plan.new_key(outer) }
+  }
+
+  if run.find_where(item => holds(item, key)) is some(index) and run[index] is :existing(from) {
+    a_moved_component_takes_its_contents(plan, parent, children, at, run, index, from, key)
+    outer = key.parent() else return
+    a_range_holds_its_descendants_parents(from, key, outer)
+    a_moved_component_takes_its_contents(plan, parent, children, at, run, index, from, outer)
+    carrying_keeps_the_parent(
+      Move { from, to: plan.keys[index] },
+      key,
+      outer,
+      plan.new_key(key),
+      plan.new_key(outer),
+    )
+  } else {
+    the_rest_is_only_renumbered(plan, parent, children, at, run, key)
+    if plan.renumbering is some(renumbering) { renumbering_keeps_each_parent(renumbering, key) }
+    outer = key.parent() else return
+    prove every item in run { not holds(item, outer) } by {
+      if item is :existing(from) and from.range().has(outer) {
+        a_range_holds_its_descendants_children(from, outer, key)
+      }
+    }
+
+    the_rest_is_only_renumbered(plan, parent, children, at, run, outer)
+  }
+}
+
+proof fn a_range_holds_its_descendants_children(ancestor: Key, key: Key, child: Key) {
+  require ancestor.range().has(key), child.parent() == key
+
+  claim ancestor.range().has(child)
+}
+
+// What a plan lists is all that it does. It refuses just the other keys that are in its ranges.
+pub proof fn a_plan_rewrites_just_what_it_lists(plan: Plan, key: Key) {
+  spec is_listed = any move in plan.moves() { move.from.range().has(key) }
+  spec is_in_ranges = plan.ranges().any(range => range.has(key))
+
+  claim if is_listed { is_in_ranges and plan.new_key(key) succeeds }
+  claim if not is_in_ranges { plan.new_key(key) == key }
+  claim if is_in_ranges and not is_listed { plan.new_key(key) fails }
+}
+
+pub proof fn each_listed_move_is_what_a_plan_does(
+  plan: Plan,
+  parent: Key?,
+  children: [Key],
+  at: Int,
+  run: [RunItem],
+  move: Move,
+) {
+  require plan.places(parent, children, at, run), plan.moves().has(move)
+
+  claim run.has(:existing(move.from)) or children.has(move.from)
+  claim plan.new_key(move.from) == move.to and move.to.parent() == parent
+
+  if plan.moved.has(move) {
+    prove plan.keys.has(move.to) and move_over(plan.moved, move.from) == move
+  } else if plan.renumbering is some(renumbering) {
+    staying = staying_of(children, run)
+    prove renumbering.makes_room(
+      parent,
+      staying,
+      staying_of(children[..at], run).size,
+      plan.keys[0],
+    )
+    prove renumbering.moves.has(move) and staying.has(move.from) and move.to.parent() == parent
+    prove move.from.parent() == parent and not run.has(:existing(move.from))
+    prove not is_in_run(run, move.from)
+    the_rest_is_only_renumbered(plan, parent, children, at, run, move.from)
+  }
+
+  prove is_carried(move.from, move, plan.new_key(move.from))
 }
 
 pub proof fn a_keys_text_reads_back(key: Key) {
