@@ -2,7 +2,7 @@
 
 A Stet package that packs a component's place in a finding aid (collection, series, subseries, box
 and folder) into one 128-bit key, which sorts as a plain number. It issues keys for components that
-turn up later, and renumbers their neighbors when there's no room.
+turn up later, moves components with their contents, and renumbers neighbors when there's no room.
 
 Add it to your project with `stet add PATH/TO/THIS/FOLDER archives/findingaid`, and then:
 
@@ -38,6 +38,39 @@ fn main() {
 
 [demo/main.stet](demo/main.stet) is a small catalog to start from.
 
+## Moving components, and adding many at once
+
+`place_run` puts a run of components, existing or new, at one position under one parent:
+
+```stet
+import archives/findingaid { pack, place_run }
+
+fn main() {
+  boxes = [pack([7, 3, 1, 100]), pack([7, 3, 1, 200])]
+  misplaced = pack([8, 1, 1, 9])
+  folder = pack([8, 1, 1, 9, 2])
+  stored = [boxes[0], boxes[1], misplaced, folder]
+
+  // Box 9 belongs between those two, and a new box goes after it.
+  plan = place_run(pack([7, 3, 1]), boxes, 1, [:existing(misplaced), :new])
+  var keys = stored.map(key => plan.new_key(key))
+  keys.push(plan.keys[1])
+
+  for key in keys.sorted() { Console.print("{key.place()}") }
+}
+```
+
+```text
+[7, 3, 1, 100]
+[7, 3, 1, 133]
+[7, 3, 1, 133, 2]
+[7, 3, 1, 166]
+[7, 3, 1, 200]
+```
+
+Existing items may come from any parents, this one too, but keep their level. The position counts all
+the present children, including any that are in the run. NOTES.md says how a run is spaced.
+
 ## Calls
 
 | Call | What it does |
@@ -49,6 +82,11 @@ fn main() {
 | `renumbering.start`, `.moves` | The position of the first sibling to renumber, and the old and new key of each. |
 | `renumbering.range()` | The range of keys to rewrite, which includes those siblings' descendants. |
 | `renumbering.new_key(key)` | Returns what a key becomes. It fails for one in the range that's under none of the siblings. |
+| `place_run(parent, children, at, run)` | Returns a plan that puts the run, of `:new` and `:existing(key)` items, after the staying children that are before position `at`. `children` is all the parent's children, in order. It takes time roughly in proportion to the children plus the run. |
+| `plan.keys` | The key of each item, in the run's order. |
+| `plan.moves()` | The old and new key of each component that's moved, and then of each sibling that's renumbered. |
+| `plan.ranges()` | The ranges of stored keys to rewrite, in order and not overlapping. They include the contents of what's moved or renumbered. |
+| `plan.new_key(key)` | Returns what a stored key becomes. It fails for one among the renumbered siblings that's under no given component. |
 | `key.range()` | The `first` and `last` key of a component and all its descendants. `has(key)` tests one. |
 | `key.place()`, `.level()`, `.number()`, `.parent()` | Take a key apart. |
 | `key.bits`, `Key.from_bits(bits)` | Convert a key to and from a `U128`. |
@@ -73,17 +111,23 @@ A collection's parent is `none`. Bad input fails with a `Problem` that says what
 - **Let one writer insert at a time,** by a lock or a serializable transaction, from reading the
   parent's key and the siblings' to saving the new one. The package keeps no state, so two writers who
   pass the same neighbors get the same key. Writers under different parents clash too: if one renumbers
-  a box while the other adds a folder to it, the folder ends up in another box or in none.
+  a box while the other adds a folder to it, the folder ends up in another box or in none. The same goes
+  for a run, from reading the keys of its existing items too.
 - **Remove a component with all that's in its `range()`.** Otherwise the next one to get its key gets
   the contents too.
 - **Renumber each stored key in the range exactly once, and then add the new one.** Work out all the
   new keys before you write any. One row's new key may be another's old one, so defer a unique index.
+- **Apply a plan in the same way.** Read the rows in all of its ranges before you write any, since a row
+  may move into a later range. Then add the keys of the `:new` items alone.
 
 Sorting 1.1 million keys took about 0.1 s. A renumbering spreads out more siblings than it has to, so
 that the next one is further off. Over 10,000 insertions at one spot, that came to about 7 moves an
 insertion for boxes, 11 for collections and 21 for series. Once a parent has used over half of its
 numbers, the average keeps growing: among 600,000 series, it was about 100 over 500 insertions at one
 spot, and 380 over 5,000.
+
+Planning a shuffled run of a million series took about 0.6 s, and finding their new keys 0.8 s. Among
+100,000 evenly spaced series, a run of 50 renumbered 8 of them, and a run of 5,000 renumbered 2,048.
 
 ## What's proved
 
@@ -104,8 +148,18 @@ spot, and 380 over 5,000.
   each under the same parent, and changes none outside its range, which holds only the parent's
   descendants. It accepts all the given siblings and their descendants, and leaves each on the right
   side of the new key. No key that it accepts lands in the new component's range.
+- Given a parent's children in order and a position among them, `place_run` fails just if the parent
+  is a folder, the children afterwards wouldn't fit the level's limit, or an item is of the wrong level,
+  is given twice or is a child that wasn't given.
+- After a plan is applied, sorting by key gives the old finding aid with just the run put where it was
+  asked for. No two components share a key, and a new one starts with nothing in it. Only the run's
+  items change parent, and what's inside one keeps its own numbers below it. Outside the parent, only
+  those items and their contents change keys.
+- A plan's ranges are in order, don't overlap, and hold every key that changes. It accepts a key in them
+  just if that's under one of its moves. Each move is of an item or a given child, and agrees with
+  `new_key`.
 - A refusal's `Problem` is true of the call, and names the key, level or number that's at fault. Of
-  several siblings at fault, `insert` names the first.
+  several siblings or items at fault, `insert` and `place_run` name the first.
 - A key's bits and its text read back as that key, and only they do, in either case for the text. Its
   text and its bytes sort as it does.
 - No call loops forever, and none panics on any arguments, unless it runs out of memory.
@@ -116,21 +170,24 @@ spot, and 380 over 5,000.
   that runs out of it stops your program, and gives no `Problem`. `first_keys` builds its whole list,
   so 100 million keys took 2.4 GB, and all 4,294,967,295 boxes would take about 100 GB. Limit a
   count from outside to what you have memory for. `insert` needs memory in proportion to the siblings,
-  and `between` works on just two.
+  `place_run` to the children plus the run, and `between` works on just two.
 - **Your catalog.** The proofs only know the keys that you pass. If `between`'s neighbors aren't
   adjacent, `insert`'s list leaves a sibling out, or the parent given to `first_keys` has children, a
   new key may be one that's in use. A parent's key from before a renumbering isn't refused, and puts the
-  new child in the wrong place. Applying a renumbering once to each stored key, and keeping two writers
-  apart, are up to you.
+  new child in the wrong place. A plan's proofs take it that every stored key inside the parent is
+  under one of the given children, and an item from another parent isn't checked to exist. Applying a
+  renumbering or a plan once to each stored key, and keeping two writers apart, are up to you.
 - **Stet's own library.** The proofs assume its claims, such as those of `U128` and of hexadecimal.
 
 ## What's only tested
 
 - Which siblings a renumbering moves, how few they are, and that it spreads them evenly between the
   two that stay.
+- How a run is spaced, that it renumbers only if too few numbers are free, and that it changes no key
+  if it's empty or already in place. Also that a run of one new component matches an insertion.
 - That 2,000 siblings fit on each side of a first child with no renumbering.
 - The wording of each `Problem`, and that JSON holds a key as its text.
-- Long runs of insertions and removals, which are compared with a plain outline.
+- Long sequences of insertions and removals, and of plans, which are compared with a plain outline.
 
 No proof or test checks how long a call takes, or how much memory it uses. The figures above for those
 were measured by hand.
