@@ -158,10 +158,13 @@ fn Move.carry(self, key: Key) -> Key {
   proved require @from.level() == @to.level(), @from.range().has(key)
   claim is_carried(key, self, result)
 
-  var digits = unpack(@to.bits)
-  own = unpack(key.bits)
-  for index in @to.level().depth..5 { digits[index] = own[index] }
-  Key { bits: pack_digits(digits) }
+  // What's left of key without from is its numbers below that level, where to has zeros.
+  Key {
+    bits: U128 {
+      high: @to.bits.high + (key.bits.high - @from.bits.high),
+      low: @to.bits.low + (key.bits.low - @from.bits.low),
+    },
+  }
 }
 
 // Whether these move components of one level, and are sorted by their old keys with none twice.
