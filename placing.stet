@@ -297,13 +297,8 @@ proof fn a_run_in_place_has_room(parent: Key?, children: [Key], start: Int, run:
     has_room(parent, staying_of(children, run), start, key, none)
   }
 
-  prove every i, child in children { run.has(:existing(child)) == (start <= i < end) } by {
-    if start <= i < end { prove run[i - start] == :existing(child) }
-  }
-
+  // The staying children are just those on either side of the run.
   prove staying_of(children[..start], run) == children[..start]
   prove staying_of(children[start..end], run).is_empty()
   prove staying_of(children[end..], run) == children[end..]
-  prove children == children[..start] + children[start..end] + children[end..]
-  prove staying_of(children, run) == children[..start] + children[end..]
 }

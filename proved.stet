@@ -118,7 +118,6 @@ pub proof fn renumbering_keeps_the_order(renumbering: Renumbering, a: Key, b: Ke
 
   if move_over(renumbering.moves, a) is some(one)
       and move_over(renumbering.moves, b) is some(other) {
-    prove one.from.parent() == other.from.parent() and one.to.parent() == other.to.parent()
     prove one == other
       or (one.from < other.from and one.to < other.to)
       or (other.from < one.from and other.to < one.to)
@@ -126,6 +125,7 @@ pub proof fn renumbering_keeps_the_order(renumbering: Renumbering, a: Key, b: Ke
       sibling_ranges_are_apart(one.from, other.from, a)
       sibling_ranges_are_apart(one.to, other.to, a)
     } else if other.from < one.from {
+      // This is the same case, with the two siblings swapped.
       sibling_ranges_are_apart(other.from, one.from, a)
       sibling_ranges_are_apart(other.to, one.to, a)
     }
@@ -150,10 +150,8 @@ pub proof fn renumbering_keeps_each_parent(renumbering: Renumbering, key: Key) {
   } else if move_over(renumbering.moves, key) is some(move) {
     if key == move.from {
       prove renumbering.new_key(key) == move.to
-      prove move.to.parent() == parent and not renumbering.range().has(parent)
     } else {
       a_range_holds_its_descendants_parents(move.from, key, parent)
-      prove is_carried(parent, move, renumbering.new_key(parent))
       carrying_keeps_the_parent(
         move,
         key,
@@ -505,6 +503,7 @@ proof fn is_ahead_if_its_child_is(parent: Key?, children: [Key], at: Int, index:
   }
 
   if at > 0 and index >= at {
+    // A later child's contents come after all of the last one that's ahead.
     sibling_ranges_are_apart(children[at - 1], children[index], key)
   }
 }
@@ -634,20 +633,8 @@ pub proof fn only_the_runs_items_change_parent(
     the_rest_is_only_renumbered(plan, parent, children, at, run, key)
     if plan.renumbering is some(renumbering) { renumbering_keeps_each_parent(renumbering, key) }
     outer = key.parent() else return
-    prove every item in run { not holds(item, outer) } by {
-      if item is :existing(from) and from.range().has(outer) {
-        a_range_holds_its_descendants_children(from, outer, key)
-      }
-    }
-
     the_rest_is_only_renumbered(plan, parent, children, at, run, outer)
   }
-}
-
-proof fn a_range_holds_its_descendants_children(ancestor: Key, key: Key, child: Key) {
-  require ancestor.range().has(key), child.parent() == key
-
-  claim ancestor.range().has(child)
 }
 
 // What a plan lists is all that it does. It refuses just the other keys that are in its ranges.
@@ -685,7 +672,6 @@ pub proof fn each_listed_move_is_what_a_plan_does(
     )
     prove renumbering.moves.has(move) and staying.has(move.from) and move.to.parent() == parent
     prove move.from.parent() == parent and not run.has(:existing(move.from))
-    prove not is_in_run(run, move.from)
     the_rest_is_only_renumbered(plan, parent, children, at, run, move.from)
   }
 
