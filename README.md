@@ -126,8 +126,9 @@ insertion for boxes, 11 for collections and 21 for series. Once a parent has use
 numbers, the average keeps growing: among 600,000 series, it was about 100 over 500 insertions at one
 spot, and 380 over 5,000.
 
-Planning a shuffled run of a million series took about 0.6 s, and finding their new keys 0.8 s. Among
-100,000 evenly spaced series, a run of 50 renumbered 8 of them, and a run of 5,000 renumbered 2,048.
+Planning a shuffled run of a million existing components took about 1 s, and so did finding their new
+keys. For all 16,777,215 collections, those took 33 s and 23 s, and 2.1 GB. Among 100,000 evenly spaced
+series, a run of 50 new ones renumbered 8 of them, and a run of 5,000 renumbered 2,048.
 
 ## What's proved
 
