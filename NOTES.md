@@ -1,10 +1,7 @@
 # Notes
 
 ## Open questions about the spec
-- **Should a plan refuse a stray key where a run lands with no renumbering?** A folder whose box was
-  removed without it is refused only among renumbered siblings, as the ticket says. Elsewhere it keeps
-  its key, as it does when an insertion fits. If a moved box gets the removed one's number, it gains
-  that folder, which may then share a key with one of its own.
+None.
 
 ## Rules that must always hold
 1. Sorting by key puts components in finding-aid order, and two places never share a key.
@@ -25,6 +22,12 @@
 11. No level is skipped.
 12. The 128 bits are split 24, 20, 20, 32 and 32, from collection to folder. Stored keys depend on it.
 13. The package keeps no state.
+14. A key's two integer columns read back as that key, and no other two numbers do.
+15. No two numbers, however damaged, stop the program that reads them.
+16. Sorting by the first column and then the second, as signed numbers, sorts as the keys do. So the
+    columns serve wherever the text does, for a range too.
+17. The first column depends only on the collection, series and subseries, and the second only on the
+    box and folder. Each is its half of the 128 bits, less 2^63. Stored columns depend on it.
 
 ## Other rules
 - A new key goes halfway between its neighbors, and an only child's in the middle of its parent's range.
@@ -43,6 +46,9 @@
   stay, with gaps that differ by at most one. It takes nearby siblings, and not a whole large parent for
   one tight spot, so a long run may be left with no gaps.
 - A renumbering or a plan may list a component whose key happens not to change.
+- Outside the renumbered siblings, a key that's under no given component is left alone and isn't
+  refused, as when an insertion fits. It's the catalog's job to remove a component with its contents,
+  and rule 7 relies on that: a box that's moved to a removed one's number gains any folder left there.
 - Of several faults in a call that places a run, the one named is the parent's, or else the first
   child's, the position's, the first item's or the number of children, in that order.
 - `first_keys` accepts any count up to the level's limit, whatever memory that takes. That memory, and
