@@ -114,7 +114,8 @@ A collection's parent is `none`. Bad input fails with a `Problem` that says what
   a box while the other adds a folder to it, the folder ends up in another box or in none. The same goes
   for a run, from reading the keys of its existing items too.
 - **Remove a component with all that's in its `range()`.** Otherwise the next one to get its key gets
-  the contents too.
+  the contents too. A key that's left behind is refused only among renumbered siblings, and elsewhere
+  is left alone.
 - **Renumber each stored key in the range exactly once, and then add the new one.** Work out all the
   new keys before you write any. One row's new key may be another's old one, so defer a unique index.
 - **Apply a plan in the same way.** Read the rows in all of its ranges before you write any, since a row

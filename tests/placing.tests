@@ -233,6 +233,18 @@ test "a stray folder among the renumbered siblings is refused, but not one in a 
   expect plan.new_key(stray) fails :unlisted_sibling(key) and key == stray
 }
 
+test "with no renumbering, a stray folder keeps its key, even where the moved box lands" {
+  plan = place_boxes([10, 20, 30, 40], 3, moved_boxes([10]))
+  stray = folder(each(25, 35), 3)
+  expect plan.new_key(box(10)) == box(35) and plan.new_key(stray) == stray
+}
+
+test "a stray folder outside the renumbered siblings keeps its key" {
+  plan = place_boxes([50, 100, 110, 112, 200, 300], 3, new_items(2))
+  stray = folder(each(49, 99, 201, 301), 1)
+  expect plan.new_key(box(110)) == box(120) and plan.new_key(stray) == stray
+}
+
 test "an item is refused if it's of another level, given twice, or left out of the children" {
   wrong = each(folder(10, 5), pack([7, 2, 1]))
   cousin = pack([8, 1, 1, 9])
