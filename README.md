@@ -91,6 +91,7 @@ the present children, including any that are in the run. NOTES.md says how a run
 | `key.place()`, `.level()`, `.number()`, `.parent()` | Take a key apart. |
 | `key.bits`, `Key.from_bits(bits)` | Convert a key to and from a `U128`. |
 | `"{key}"`, `Key.read(text)` | Convert it to and from 32 hexadecimal digits, which JSON uses too. |
+| `key.columns()`, `Key.from_columns(first, second)` | Convert it to and from two signed 64-bit integers. Reading accepts any two, and returns none if they're no key's. |
 
 A collection's parent is `none`. Bad input fails with a `Problem` that says what was wrong.
 
@@ -107,7 +108,8 @@ A collection's parent is `none`. Bad input fails with a `Problem` that says what
 - **A key isn't an id or a label.** Renumbering changes keys and their numbers, and a removed
   component's key may be issued again. Keep your own id, and the "Box 2" on the shelf, beside it.
 - **No level is skipped.** Put boxes that sit directly in a series in an untitled subseries.
-- **Store the text, or `key.bits.be_bytes()`.** Both sort as the keys do, byte by byte.
+- **Store the text, or `key.bits.be_bytes()`.** Both sort as the keys do, byte by byte. Or store
+  [two integer columns](#two-integer-columns).
 - **Let one writer insert at a time,** by a lock or a serializable transaction, from reading the
   parent's key and the siblings' to saving the new one. The package keeps no state, so two writers who
   pass the same neighbors get the same key. Writers under different parents clash too: if one renumbers
@@ -130,6 +132,33 @@ spot, and 380 over 5,000.
 Planning a shuffled run of a million existing components took about 1 s, and so did finding their new
 keys. For all 16,777,215 collections, those took 33 s and 23 s, and 2.1 GB. Among 100,000 evenly spaced
 series, a run of 50 new ones renumbered 8 of them, and a run of 5,000 renumbered 2,048.
+
+## Two integer columns
+
+`key.columns()` gives two signed 64-bit integers. They're worked out like this, which won't change.
+A level that the key doesn't reach counts as 0.
+
+```text
+first  = collection × 2^40 + series × 2^20 + subseries − 2^63
+second = box × 2^32 + folder − 2^63
+```
+
+So each is 16 digits of the key's text, read as an unsigned hexadecimal number, less 2^63. To fill the
+columns with no number wider than they are, read the text as four groups of 8 digits, a, b, c and d:
+
+```text
+first  = (a − 2147483648) × 4294967296 + b
+second = (c − 2147483648) × 4294967296 + d
+```
+
+For example, [7, 2, 1, 10, 5] has the text `00000700002000010000000a00000005`, so its groups are 1792,
+2097153, 10 and 5. Its first number is -9223364340271284223, and its second is -9223371993905102843.
+
+- **Index and sort by the first column and then the second.** That's finding-aid order.
+- **Compare the two as a pair.** A key is in a range just if its `(first, second)` is from
+  `range.first.columns()` to `range.last.columns()`, including both.
+- **Keep all 64 bits.** A tool that holds numbers as floats rounds them, and they may then read as
+  another key. The second number of anything above a box is -9223372036854775808, the least there is.
 
 ## What's proved
 

@@ -1,5 +1,5 @@
-// Stores keys and reads them back. A key's bits, their big-endian bytes and its text all sort
-// alike.
+// Stores keys and reads them back. A key's bits, their big-endian bytes, its text and its two
+// columns all sort alike.
 
 part of findingaid
 
@@ -21,4 +21,22 @@ pub Key is Shown, FromText {
     stored = try codec.from_hex(text)
     Key.from_bits(U128 { high: try stored.be64(0), low: try stored.be64(8) })
   }
+}
+
+// Each column is its half of the bits less this, so that signed columns sort as the keys do. A
+// plain cast would put a half whose top bit is set ahead of the rest.
+const column_offset: i128 = 1 << 63
+
+// Returns two signed 64-bit integers, which sort as the keys do, by the first and then the second.
+// The first holds the collection, series and subseries, and the second holds the box and folder.
+pub fn Key.columns(self) -> (Int, Int) {
+  (Int(i128(@bits.high) - column_offset), Int(i128(@bits.low) - column_offset))
+}
+
+// Returns none for two numbers that are no key's columns, because they skip a level.
+pub fn Key.from_columns(first: Int, second: Int) -> Key? {
+  Key.from_bits(U128 {
+    high: u64(i128(first) + column_offset),
+    low: u64(i128(second) + column_offset),
+  })
 }
