@@ -193,6 +193,9 @@ For example, [7, 2, 1, 10, 5] has the text `00000700002000010000000a00000005`, s
   several siblings or items at fault, `insert` and `place_run` name the first.
 - A key's bits and its text read back as that key, and only they do, in either case for the text. Its
   text and its bytes sort as it does.
+- A key's two columns are worked out from its place as given above. They read back as that key, and no
+  other two numbers do. They sort as it does, and comparing them as a pair finds just the keys that are
+  in a range.
 - No call loops forever, and none panics on any arguments, unless it runs out of memory.
 
 ## Where the proofs stop
@@ -217,6 +220,7 @@ For example, [7, 2, 1, 10, 5] has the text `00000700002000010000000a00000005`, s
 - How a run is spaced, that it renumbers only if too few numbers are free, and that it changes no key
   if it's empty or already in place. Also that a run of one new component matches an insertion.
 - That 2,000 siblings fit on each side of a first child with no renumbering.
+- The sums that give a key's two columns from its text.
 - The wording of each `Problem`, and that JSON holds a key as its text.
 - Long sequences of insertions and removals, and of plans, which are compared with a plain outline.
 

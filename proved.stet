@@ -728,11 +728,37 @@ proof fn hex_keeps_the_order(a: [u8], b: [u8], a_text: [u8], b_text: [u8]) {
   }
 }
 
+// Stored columns depend on these sums, which are the README's. So the first depends on nothing
+// below the subseries, and the second on nothing above the box.
+pub proof fn columns_are_the_documented_numbers(key: Key) {
+  spec place = key.place()
+
+  claim key.columns().0
+    == (place[0] << 40) + ((place.get(1) else 0) << 20) + (place.get(2) else 0) - (1 << 63)
+
+  claim key.columns().1 == ((place.get(3) else 0) << 32) + (place.get(4) else 0) - (1 << 63)
+}
+
+// Damaged numbers are refused or are some other key's.
+pub proof fn just_a_keys_columns_read_as_it(first: Int, second: Int, key: Key) {
+  claim (Key.from_columns(first, second) == key) == (key.columns() == (first, second))
+}
+
+pub proof fn stored_columns_sort_as_keys_do(a: Key, b: Key) {
+  claim (a.columns() < b.columns()) == (a < b)
+}
+
+// A catalog that looks up a range by its columns misses no row, and rewrites or removes no other.
+pub proof fn columns_find_just_whats_in_a_range(range: Range, key: Key) {
+  claim (range.first.columns() <= key.columns() <= range.last.columns()) == range.has(key)
+}
+
 // A `require` or a ranged parameter panics in the caller, which the package's `must not panic`
 // doesn't cover. So this plays a catalog that passes on whatever it's given, unchecked.
 pub fn no_argument_makes_a_caller_panic(
   place: [Int],
   number: Int,
+  other_number: Int,
   text: Str,
   bits: U128,
   key: Key,
@@ -758,4 +784,5 @@ pub fn no_argument_makes_a_caller_panic(
   _ = (renumbering.range(), key.range(), range.has(key))
   _ = (key.place(), key.level(), key.number(), key.parent())
   _ = (key.text(), Key.read(text), Key.from_bits(bits))
+  _ = (key.columns(), Key.from_columns(number, other_number))
 }
