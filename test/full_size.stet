@@ -47,6 +47,18 @@ fn sort_a_million() {
   ensure(keys == in_order, "the keys sorted out of order")
 }
 
+fn sort_a_million_by_columns() {
+  var in_order = List<Key>()
+  add_descendants(none, edit in_order)
+  var rows = in_order.map(key => key.columns()), rng = random.new(1)
+  rng.shuffle(edit rows)
+
+  started = Clock.monotonic()
+  keys = rows.sorted().filter_map(((first, second)) => Key.from_columns(first, second))
+  Console.print("sorted and read {rows.size} pairs of columns in {Clock.monotonic() - started}")
+  ensure(keys == in_order, "the columns sorted out of order, or didn't read back")
+}
+
 // The most siblings that 100 insertions may move on average, which is just over what they do. The
 // README gives these figures.
 table Spot | collections_moved: Int | series_moved: Int | boxes_moved: Int {
@@ -172,6 +184,7 @@ fn place_repeatedly(size: Size, runs: Size, run_size: Size, most_moved: Int) {
 
 fn main() {
   sort_a_million()
+  sort_a_million_by_columns()
   for spot in Spot.all {
     insert_repeatedly(none, spot, spot.collections_moved)
     insert_repeatedly(pack([7]), spot, spot.series_moved)
