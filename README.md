@@ -167,18 +167,17 @@ For example, [7, 2, 1, 10, 5] has the text `00000700002000010000000a00000005`, s
   are those in the table above.
 - A component's range holds its own key and its descendants', and no others. It lies inside its
   parent's range, and doesn't overlap a sibling's.
-- An issued key is a child of the given parent, and lies strictly between its neighbors. Its whole
-  range is inside the parent's, and clear of theirs. If there's room, it goes halfway between them, or
-  at either end by the stride that NOTES.md gives.
+- A key from `between` or `insert` is a child of the given parent, and lies strictly between its
+  neighbors once any renumbering is applied. Its whole range is inside the parent's, and clear of
+  theirs. If there's room, it goes halfway between them, or at either end as NOTES.md says.
 - `first_keys` gives distinct children, in order, with gaps that differ by at most one. Up to half of
   the level's limit, there's room before, between and after all of them.
 - `between` finds a key whenever there is one, and `insert` renumbers only when there isn't. Given a
   parent's children in order and a position among them, `insert` fails only if the parent is a folder
   or has used every number.
-- A renumbering keeps the order of any two keys that it accepts, whether or not they move. It keeps
-  each under the same parent, and changes none outside its range, which holds only the parent's
-  descendants. It accepts all the given siblings and their descendants, and leaves each on the right
-  side of the new key. No key that it accepts lands in the new component's range.
+- A renumbering gives a key to each of the given siblings and all that's inside them. It keeps keys in
+  the same order and under the same parents, with the new component at its position and nothing in
+  it. It changes no key outside its range, which holds only the parent's descendants.
 - Given a parent's children in order and a position among them, `place_run` fails just if the parent
   is a folder, the children afterwards wouldn't fit the level's limit, or an item is of the wrong level,
   is given twice or is a child that wasn't given.
@@ -186,13 +185,13 @@ For example, [7, 2, 1, 10, 5] has the text `00000700002000010000000a00000005`, s
   asked for. No two components share a key, and a new one starts with nothing in it. Only the run's
   items change parent, and what's inside one keeps its own numbers below it. Outside the parent, only
   those items and their contents change keys.
-- A plan's ranges are in order, don't overlap, and hold every key that changes. It accepts a key in them
-  just if that's under one of its moves. Each move is of an item or a given child, and agrees with
-  `new_key`.
+- A plan's ranges are in order, don't overlap, and hold every key that changes. `plan.moves()` lists
+  only the run's items and the given children, with the keys that `new_key` gives them. Within the
+  ranges, `new_key` accepts those components and their contents, and refuses any other key.
 - A refusal's `Problem` is true of the call, and names the key, level or number that's at fault. Of
   several siblings or items at fault, `insert` and `place_run` name the first.
-- A key's bits and its text read back as that key, and only they do, in either case for the text. Its
-  text and its bytes sort as it does.
+- A key's bits and its text read back as that key, and nothing else does. The text may be read in
+  upper or lower case. A key's text, as it's written, and its bytes sort as it does.
 - A key's two columns are worked out from its place as given above. They read back as that key, and no
   other two numbers do. They sort as it does, and comparing them as a pair finds just the keys that are
   in a range.
@@ -206,22 +205,27 @@ For example, [7, 2, 1, 10, 5] has the text `00000700002000010000000a00000005`, s
   count from outside to what you have memory for. `insert` needs memory in proportion to the siblings,
   `place_run` to the children plus the run, and `between` works on just two.
 - **Your catalog.** The proofs only know the keys that you pass. If `between`'s neighbors aren't
-  adjacent, `insert`'s list leaves a sibling out, or the parent given to `first_keys` has children, a
+  adjacent, a list of children leaves one out, or the parent given to `first_keys` has children, a
   new key may be one that's in use. A parent's key from before a renumbering isn't refused, and puts the
-  new child in the wrong place. A plan's proofs take it that every stored key inside the parent is
-  under one of the given children, and an item from another parent isn't checked to exist. Applying a
+  new child in the wrong place. An item from another parent isn't checked to exist. Applying a
   renumbering or a plan once to each stored key, and keeping two writers apart, are up to you.
+- **Keys that were left behind.** What's proved of a plan's result needs every stored key inside the
+  parent to be under one of the given children. If you remove a box and leave a folder, a box that's
+  added or moved to that number can gain the folder, with no refusal. If a moved box has a folder of
+  the same number, the two then share a key.
 - **Stet's own library.** The proofs assume its claims, such as those of `U128` and of hexadecimal.
 
 ## What's only tested
 
 - Which siblings a renumbering moves, how few they are, and that it spreads them evenly between the
-  two that stay.
+  two that stay. The proofs would let it move them all, and today it can: among boxes numbered 10, 20,
+  30 and so on, six insertions at one spot renumbered every box. REVIEWS.md has the details.
 - How a run is spaced, that it renumbers only if too few numbers are free, and that it changes no key
   if it's empty or already in place. Also that a run of one new component matches an insertion.
 - That 2,000 siblings fit on each side of a first child with no renumbering.
 - The sums that give a key's two columns from its text.
-- The wording of each `Problem`, and that JSON holds a key as its text.
+- The wording of each `Problem`, and which is named if a call has faults of different kinds.
+- That JSON holds a key as its text.
 - Long sequences of insertions and removals, and of plans, which are compared with a plain outline.
 
 No proof or test checks how long a call takes, or how much memory it uses. The figures above for those
