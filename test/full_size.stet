@@ -182,6 +182,36 @@ fn place_repeatedly(size: Size, runs: Size, run_size: Size, most_moved: Int) {
   ensure(moved <= most_moved, "{job} moved too many siblings")
 }
 
+// These numbers are far closer together than first keys would be.
+fn insert_among_tens() {
+  subseries = pack([7, 2, 1])
+  var boxes = List.filled_by(100_000, index => pack([7, 2, 1, 10 * (index + 1)])), moved = 0
+  for _ in 0..1000 { moved += add(subseries, edit boxes, 50_000) }
+  Console.print("1000 insertions among 100000 boxes numbered in tens moved {moved} siblings")
+  ensure(moved <= 60_000, "insertions among boxes numbered in tens moved too many siblings")
+}
+
+fn place_among_appended_collections() {
+  var collections = List<Key>()
+  for size in 0..5000 { _ = add(none, edit collections, size) }
+  moved = place_run(none, collections, 2500, List.filled(20_000, RunItem.new)).moves().size
+  Console.print("a run of 20000 among 5000 appended collections moved {moved} siblings")
+  ensure(moved <= 1000, "a run among appended collections moved too many siblings")
+}
+
+fn move_the_last_to_the_front_repeatedly() {
+  collection = pack([7])
+  var series = first_keys(collection, 5000), most = 0
+  for _ in 0..500 {
+    plan = place_run(collection, series, 0, [:existing(series[4999])])
+    series = plan.keys + series[..4999].map(key => plan.new_key(key))
+    most = max(most, plan.moves().size - 1)
+  }
+
+  Console.print("500 moves to the front of 5000 series each renumbered at most {most} siblings")
+  ensure(most <= 2500, "a move to the front renumbered too many siblings")
+}
+
 fn main() {
   sort_a_million()
   sort_a_million_by_columns()
@@ -200,4 +230,7 @@ fn main() {
   place_repeatedly(100_000, 1, 5000, 2048)
   place_repeatedly(600_000, 1, 200, 512)
   place_repeatedly(100, 100, 200, 200_000)
+  insert_among_tens()
+  place_among_appended_collections()
+  move_the_last_to_the_front_repeatedly()
 }
