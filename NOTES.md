@@ -28,6 +28,7 @@ None.
     columns serve wherever the text does, for a range too.
 17. The first column depends only on the collection, series and subseries, and the second only on the
     box and folder. Each is its half of the 128 bits, less 2^63. Stored columns depend on it.
+18. One tight spot among siblings that have room never renumbers a whole large parent.
 
 ## Other rules
 - A new key goes halfway between its neighbors, and an only child's in the middle of its parent's range.
@@ -43,8 +44,11 @@ None.
   that first children get.
 - A run of one new component gets exactly the keys that an insertion gives.
 - A renumbering spreads its siblings and the new key, or the run, evenly between the two siblings that
-  stay, with gaps that differ by at most one. It takes nearby siblings, and not a whole large parent for
-  one tight spot, so a long run may be left with no gaps.
+  stay, with gaps that differ by at most one. It takes nearby siblings, so a long run may be left with no
+  gaps.
+- How many siblings move depends on how crowded the spot is, and not on the parent's size. If they start
+  evenly spaced with a free number between each two, no renumbering moves more than 50 for each
+  component placed at that spot so far, counting those being placed.
 - A renumbering or a plan may list a component whose key happens not to change.
 - Outside the renumbered siblings, a key that's under no given component is left alone and isn't
   refused, as when an insertion fits. It's the catalog's job to remove a component with its contents,

@@ -125,13 +125,13 @@ A collection's parent is `none`. Bad input fails with a `Problem` that says what
 
 Sorting 1.1 million keys took about 0.1 s. A renumbering spreads out more siblings than it has to, so
 that the next one is further off. Over 10,000 insertions at one spot, that came to about 7 moves an
-insertion for boxes, 11 for collections and 21 for series. Once a parent has used over half of its
-numbers, the average keeps growing: among 600,000 series, it was about 100 over 500 insertions at one
-spot, and 380 over 5,000.
+insertion for boxes, 8 for collections and 12 for series. Once a parent has used over half of its
+numbers, the average keeps growing: among 600,000 series, it was about 56 over 500 insertions at one
+spot, and 139 over 5,000.
 
 Planning a shuffled run of a million existing components took about 1 s, and so did finding their new
 keys. For all 16,777,215 collections, those took 33 s and 23 s, and 2.1 GB. Among 100,000 evenly spaced
-series, a run of 50 new ones renumbered 8 of them, and a run of 5,000 renumbered 2,048.
+series, a run of 50 new ones renumbered 8 of them, and a run of 5,000 renumbered 1,024.
 
 ## Two integer columns
 
@@ -218,8 +218,8 @@ For example, [7, 2, 1, 10, 5] has the text `00000700002000010000000a00000005`, s
 ## What's only tested
 
 - Which siblings a renumbering moves, how few they are, and that it spreads them evenly between the
-  two that stay. The proofs would let it move them all, and today it can: among boxes numbered 10, 20,
-  30 and so on, six insertions at one spot renumbered every box. REVIEWS.md has the details.
+  two that stay. The proofs would let it move them all. Where siblings start evenly spaced, with a free
+  number between each two, it moves at most 50 for each component placed at that spot so far.
 - How a run is spaced, that it renumbers only if too few numbers are free, and that it changes no key
   if it's empty or already in place. Also that a run of one new component matches an insertion.
 - That 2,000 siblings fit on each side of a first child with no renumbering.

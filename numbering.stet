@@ -67,10 +67,18 @@ pub spec fn ascends_between(numbers: [Int], low: Int, high: Int) -> Bool {
 // The siblings from start up to end, and the numbers of the two that lie just outside them.
 pub data Window { start: Size, end: Size, low: Int, high: Int }
 
+// How many numbers a window has left, once its siblings and count more have one each.
+fn Window.spare(self, count: Size) -> Int {
+  require 0 <= @low <= 1 << 32, 0 <= @high <= 1 << 32
+
+  @high - @low - 1 - (@end - @start) - count
+}
+
 // Returns the siblings to spread out, so that count more fit at this position.
 //
-// The window doubles until it's roomy. Moving as few as possible would leave no gaps, and a run of
-// insertions at one spot would then move more siblings each time.
+// Moving as few as possible would leave no gaps, and a run of insertions at one spot would then
+// move more siblings each time. So the window doubles until it's roomy, or until that stops paying.
+// Neither depends on how many siblings lie further off, or on how far apart those are.
 pub fn window_around(numbers: [Int], at: Size, count: Size, limit: Limit) -> Window {
   require at <= numbers.size, 1 <= count < limit - numbers.size
   proved require ascends_between(numbers, 0, limit)
@@ -83,17 +91,16 @@ pub fn window_around(numbers: [Int], at: Size, count: Size, limit: Limit) -> Win
   while reach < numbers.size {
     decreases numbers.size - reach
 
-    start = max(at - reach, 0)
-    end = min(at + reach, numbers.size)
-    low = numbers.get(start - 1) else 0
-    high = numbers.get(end) else limit
+    window = window_within(numbers, at, reach, limit)
+    doubled = window_within(numbers, at, 2 * reach, limit)
+    spare = window.spare(count)
 
-    // The window has to be roomy for one newcomer, once the others have a number each. Asking for
-    // gaps between them all would let a long run move a whole parent, when it's one number short.
-    size = end - start + 1
-    room = high - low - (count - 1)
-    if room / (size + 1) >= wanted_step(size, numbers.size + count, limit) {
-      return Window { start, end, low, high }
+    // A larger window has to be roomier, so that the smaller ones inside it take a while to fill.
+    // A run needs no gaps of its own, or a long one that's a number short would move far too many.
+    size = window.end - window.start
+    is_roomy = spare / (size + 2) >= size
+    if spare >= 0 and (is_roomy or doubled.spare(count) <= worthwhile_gain * spare) {
+      return window
     }
 
     reach *= 2
@@ -102,14 +109,16 @@ pub fn window_around(numbers: [Int], at: Size, count: Size, limit: Limit) -> Win
   Window { start: 0, end: numbers.size, low: 0, high: limit }
 }
 
-// How far apart a window's count siblings have to end up, out of a total under their parent.
-//
-// A larger window has to be roomier, so that the smaller ones inside it take a while to fill. The
-// step never has to reach the parent's average, which only renumbering them all might give.
-fn wanted_step(count: Int, total: Int, limit: Limit) -> Int {
-  require 1 <= count <= total < limit
-  claim 1 <= result <= count
+// Doubling a window has to multiply its spare numbers by more than this. Among evenly spaced
+// siblings that tends to 2, so the window stops soon after it has passed the crowd. It's over the 4
+// by which a roomy window's needs grow, so a window that keeps doubling soon becomes roomy.
+const worthwhile_gain = 5
 
-  share_of_average = limit * count.bit_width() / (total * (total.bit_width() + 1))
-  share_of_average.clamp(1, count)
+// Returns the window of up to reach siblings on each side of a position.
+fn window_within(numbers: [Int], at: Size, reach: Int, limit: Limit) -> Window {
+  require at <= numbers.size, 1 <= reach <= 2 * numbers.size
+
+  start = max(at - reach, 0)
+  end = min(at + reach, numbers.size)
+  Window { start, end, low: numbers.get(start - 1) else 0, high: numbers.get(end) else limit }
 }

@@ -62,11 +62,11 @@ fn sort_a_million_by_columns() {
 // The most siblings that 100 insertions may move on average, which is just over what they do. The
 // README gives these figures.
 table Spot | collections_moved: Int | series_moved: Int | boxes_moved: Int {
-  front    | 0                      | 2100              | 0
-  second   | 1100                   | 2200              | 700
-  middle   | 1100                   | 2200              | 750
-  back     | 0                      | 2100              | 0
-  anywhere | 10                     | 90                | 30
+  front    | 0                      | 1200              | 0
+  second   | 800                    | 1200              | 700
+  middle   | 800                    | 1200              | 750
+  back     | 0                      | 1200              | 0
+  anywhere | 10                     | 90                | 50
 }
 
 // Siblings that are moved are rows that a catalog has to rewrite, so this limits their number.
@@ -227,9 +227,9 @@ fn main() {
   rotate_a_full_collection()
   move_a_million()
   place_repeatedly(100_000, 1, 50, 8)
-  place_repeatedly(100_000, 1, 5000, 2048)
+  place_repeatedly(100_000, 1, 5000, 1024)
   place_repeatedly(600_000, 1, 200, 512)
-  place_repeatedly(100, 100, 200, 200_000)
+  place_repeatedly(100, 100, 200, 80_000)
   insert_among_tens()
   place_among_appended_collections()
   move_the_last_to_the_front_repeatedly()
