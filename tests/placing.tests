@@ -198,6 +198,7 @@ test "two boxes change places in the numbers that they leave" {
   expect plan.keys == [box(2), box(3)]
   expect [box(1), box(2), folder(2, 8), box(3), folder(3, 9), box(4)].map(key => plan.new_key(key))
     == [box(1), box(3), folder(3, 8), box(2), folder(2, 9), box(4)]
+  expect plan.ranges() == [box(2).range(), box(3).range()]
 }
 
 test "one plan moves a box and renumbers its siblings" {
@@ -233,10 +234,36 @@ test "a stray folder among the renumbered siblings is refused, but not one in a 
   expect plan.new_key(stray) fails :unlisted_sibling(key) and key == stray
 }
 
-test "with no renumbering, a stray folder keeps its key, even where the moved box lands" {
+fn is_in_ranges(plan: Plan, key: Key) -> Bool { plan.ranges().any(range => range.has(key)) }
+
+test "a stray folder is refused where a moved box lands" {
   plan = place_boxes([10, 20, 30, 40], 3, moved_boxes([10]))
-  stray = folder(each(25, 35), 3)
-  expect plan.new_key(box(10)) == box(35) and plan.new_key(stray) == stray
+  expect plan.keys == [box(35)] and plan.new_key(folder(10, 3)) == folder(35, 3)
+
+  stray = folder(35, each(3, 8))
+  expect plan.new_key(stray) fails :unlisted_sibling(key) and key == stray
+  expect is_in_ranges(plan, stray)
+}
+
+test "a stray subseries is refused where a series from another collection lands" {
+  plan = place_run(pack([9]), [pack([9, 1000])], 1, [:existing(pack([7, 2]))])
+  expect plan.keys == [pack([9, 1256])] and plan.new_key(folder(10, 5)) == pack([9, 1256, 1, 10, 5])
+
+  stray = pack([9, 1256, 4])
+  expect plan.new_key(stray) fails :unlisted_sibling(key) and key == stray
+  expect is_in_ranges(plan, stray)
+}
+
+test "a stray folder keeps its key if the moved box lands elsewhere" {
+  plan = place_boxes([10, 20, 30, 40], 3, moved_boxes([10]))
+  stray = folder(each(25, 34, 36), 3)
+  expect plan.new_key(stray) == stray and not is_in_ranges(plan, stray)
+}
+
+test "a stray folder keeps its key where a new box lands" {
+  plan = place_boxes([10, 20, 30, 40], 3, [:new])
+  stray = each(folder(25, 3), folder(35, 3), folder(35, 8), folder(36, 3))
+  expect plan.keys == [box(35)] and plan.new_key(stray) == stray and plan.ranges().is_empty()
 }
 
 test "a stray folder outside the renumbered siblings keeps its key" {
