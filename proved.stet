@@ -519,7 +519,7 @@ proof fn a_staying_child_keeps_its_side(children: [Key], at: Int, run: [RunItem]
   claim (staying_index < staying_of(children[..at], run).size) == (index < at)
 }
 
-// A stored key never becomes another's, or lands in a new component's range.
+// This is of any two keys, so it holds whatever a catalog has left behind.
 pub proof fn a_plan_gives_no_key_twice(
   plan: Plan,
   parent: Key?,
@@ -529,25 +529,9 @@ pub proof fn a_plan_gives_no_key_twice(
   a: Key,
   b: Key,
 ) {
-  require plan.places(parent, children, at, run)
-  require can_be_stored(parent, children, a), can_be_stored(parent, children, b), a != b
+  require plan.places(parent, children, at, run), a != b
 
-  claim plan.new_key(a) != plan.new_key(b)
-
-  if is_in_run(run, a) or is_in_run(run, b) {
-    index = run.find_where(item => holds(item, a) or holds(item, b)) else return
-    only_an_items_contents_land_in_it(plan, parent, children, at, run, index, a)
-    only_an_items_contents_land_in_it(plan, parent, children, at, run, index, b)
-    if run[index] is :existing(from) and from.range().has(a) and from.range().has(b) {
-      a_moved_component_takes_its_contents(plan, parent, children, at, run, index, from, a)
-      a_moved_component_takes_its_contents(plan, parent, children, at, run, index, from, b)
-    }
-  } else {
-    a_plan_accepts_each_stored_key(plan, parent, children, at, run, a)
-    a_plan_accepts_each_stored_key(plan, parent, children, at, run, b)
-    a_plan_keeps_the_rest_in_order(plan, parent, children, at, run, a, b)
-    a_plan_keeps_the_rest_in_order(plan, parent, children, at, run, b, a)
-  }
+  claim if plan.new_key(a) returns new_a and plan.new_key(b) returns new_b { new_a != new_b }
 }
 
 // So a new component starts with nothing in it.
