@@ -16,8 +16,8 @@ None.
    asked for, and no two components share a key.
 8. Only a run's items change parent, so no folder leaves its box unasked. None changes level, and
    what's inside one keeps its own numbers below it.
-9. A plan's ranges are in order and don't overlap. They hold every key that changes, and no component
-   but those that it lists and their contents.
+9. A plan's ranges are in order and don't overlap. They hold every key that it changes or refuses, and
+   no component but those that it lists and their contents.
 10. A run is never refused for lack of room if the parent's children afterwards fit the level's limit.
 11. No level is skipped.
 12. The 128 bits are split 24, 20, 20, 32 and 32, from collection to folder. Stored keys depend on it.
@@ -29,6 +29,7 @@ None.
 17. The first column depends only on the collection, series and subseries, and the second only on the
     box and folder. Each is its half of the 128 bits, less 2^63. Stored columns depend on it.
 18. One tight spot among siblings that have room never renumbers a whole large parent.
+19. A plan never gives two stored keys the same key, whatever was left behind.
 
 ## Other rules
 - A new key goes halfway between its neighbors, and an only child's in the middle of its parent's range.
@@ -50,9 +51,10 @@ None.
   evenly spaced with a free number between each two, no renumbering moves more than 50 for each
   component placed at that spot so far, counting those being placed.
 - A renumbering or a plan may list a component whose key happens not to change.
-- Outside the renumbered siblings, a key that's under no given component is left alone and isn't
-  refused, as when an insertion fits. It's the catalog's job to remove a component with its contents,
-  and rule 7 relies on that: a box that's moved to a removed one's number gains any folder left there.
+- A key that's under no given component is refused if it's where a moved component lands, or among the
+  renumbered siblings, which means anywhere in the range that the renumbering reports. Any other is left
+  alone, as when an insertion fits. It's the catalog's job to remove a component with its contents, and
+  rule 7 relies on that: a new box that gets a removed one's number gains any folder left there.
 - Of several faults in a call that places a run, the one named is the parent's, or else the first
   child's, the position's, the first item's or the number of children, in that order.
 - `first_keys` accepts any count up to the level's limit, whatever memory that takes. That memory, and

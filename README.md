@@ -85,8 +85,8 @@ the present children, including any that are in the run. NOTES.md says how a run
 | `place_run(parent, children, at, run)` | Returns a plan that puts the run, of `:new` and `:existing(key)` items, after the staying children that are before position `at`. `children` is all the parent's children, in order. It takes time roughly in proportion to the children plus the run. |
 | `plan.keys` | The key of each item, in the run's order. |
 | `plan.moves()` | The old and new key of each component that's moved, and then of each sibling that's renumbered. |
-| `plan.ranges()` | The ranges of stored keys to rewrite, in order and not overlapping. They include the contents of what's moved or renumbered. |
-| `plan.new_key(key)` | Returns what a stored key becomes. It fails for one among the renumbered siblings that's under no given component. |
+| `plan.ranges()` | The ranges of stored keys to pass to `new_key`, in order and not overlapping. They include the contents of what's moved or renumbered, and where each moved component lands. |
+| `plan.new_key(key)` | Returns what a stored key becomes. It fails for one that's under no given component, if that's among the renumbered siblings or where a moved component lands. |
 | `key.range()` | The `first` and `last` key of a component and all its descendants. `has(key)` tests one. |
 | `key.place()`, `.level()`, `.number()`, `.parent()` | Take a key apart. |
 | `key.bits`, `Key.from_bits(bits)` | Convert a key to and from a `U128`. |
@@ -115,9 +115,9 @@ A collection's parent is `none`. Bad input fails with a `Problem` that says what
   pass the same neighbors get the same key. Writers under different parents clash too: if one renumbers
   a box while the other adds a folder to it, the folder ends up in another box or in none. The same goes
   for a run, from reading the keys of its existing items too.
-- **Remove a component with all that's in its `range()`.** Otherwise the next one to get its key gets
-  the contents too. A key that's left behind is refused only among renumbered siblings, and elsewhere
-  is left alone.
+- **Remove a component with all that's in its `range()`.** Otherwise a new one that gets its key gets
+  the contents too. A key that's left behind is refused only in the range that's renumbered, or where a
+  moved component lands. Elsewhere it's left alone.
 - **Renumber each stored key in the range exactly once, and then add the new one.** Work out all the
   new keys before you write any. One row's new key may be another's old one, so defer a unique index.
 - **Apply a plan in the same way.** Read the rows in all of its ranges before you write any, since a row
@@ -185,9 +185,13 @@ For example, [7, 2, 1, 10, 5] has the text `00000700002000010000000a00000005`, s
   asked for. No two components share a key, and a new one starts with nothing in it. Only the run's
   items change parent, and what's inside one keeps its own numbers below it. Outside the parent, only
   those items and their contents change keys.
-- A plan's ranges are in order, don't overlap, and hold every key that changes. `plan.moves()` lists
-  only the run's items and the given children, with the keys that `new_key` gives them. Within the
-  ranges, `new_key` accepts those components and their contents, and refuses any other key.
+- A plan never gives two stored keys the same key, whatever was left behind, and a moved component
+  gains nothing where it lands. It refuses a key that's under no given component just if that's in the
+  range that's renumbered or where a moved component lands, and leaves any other such key alone.
+- A plan's ranges are in order, don't overlap, and hold every key that it changes or refuses.
+  `plan.moves()` lists only the run's items and the given children, with the keys that `new_key` gives
+  them. Within the ranges, `new_key` accepts those components and their contents, and refuses any other
+  key.
 - A refusal's `Problem` is true of the call, and names the key, level or number that's at fault. Of
   several siblings or items at fault, `insert` and `place_run` name the first.
 - A key's bits and its text read back as that key, and nothing else does. The text may be read in
@@ -209,10 +213,10 @@ For example, [7, 2, 1, 10, 5] has the text `00000700002000010000000a00000005`, s
   new key may be one that's in use. A parent's key from before a renumbering isn't refused, and puts the
   new child in the wrong place. An item from another parent isn't checked to exist. Applying a
   renumbering or a plan once to each stored key, and keeping two writers apart, are up to you.
-- **Keys that were left behind.** What's proved of a plan's result needs every stored key inside the
-  parent to be under one of the given children. If you remove a box and leave a folder, a box that's
-  added or moved to that number can gain the folder, with no refusal. If a moved box has a folder of
-  the same number, the two then share a key.
+- **Keys that were left behind.** That a plan gives the old finding aid with just the run put in, and
+  that a new component starts empty, need every stored key inside the parent to be under one of the
+  given children. If you remove a box and leave a folder, a new box that gets that number can gain the
+  folder, with no refusal.
 - **Stet's own library.** The proofs assume its claims, such as those of `U128` and of hexadecimal.
 
 ## What's only tested

@@ -52,7 +52,7 @@ Problem is Shown {
       :too_many_siblings(level) =>
         "the {level.name} level holds at most {level.max_number} siblings"
       :unlisted_sibling(key) =>
-        "{key.place()} is in the renumbered range, but not under any of the given siblings"
+        "{key.place()} is in a range that's renumbered or moved into, but under no given component"
       :negative_count(count) => "a count of children is 0 or more, not {count}"
       :wrong_level(key) => "{key.place()} isn't at the level of the given parent's children"
       :repeated_item(key) => "{key.place()} is in the run twice"

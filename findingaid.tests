@@ -271,7 +271,7 @@ test "each problem says what was wrong" {
   expect "{Problem.no_such_position(-1)}" == "position -1 isn't from 0 to the number of siblings"
   expect "{Problem.too_many_siblings(:series)}" == "the series level holds at most 1048575 siblings"
   expect "{Problem.unlisted_sibling(box(4))}"
-    == "[7, 2, 1, 4] is in the renumbered range, but not under any of the given siblings"
+    == "[7, 2, 1, 4] is in a range that's renumbered or moved into, but under no given component"
   expect "{Problem.negative_count(-1)}" == "a count of children is 0 or more, not -1"
   expect "{Problem.wrong_level(box(4))}"
     == "[7, 2, 1, 4] isn't at the level of the given parent's children"

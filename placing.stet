@@ -11,11 +11,18 @@ pub type Plan {
   pub readonly keys: List<Key>,
   // The run's existing components, sorted by their old keys.
   internal readonly moved: List<Move>,
+  // The new keys of those components, in order.
+  internal readonly landings: List<Key>,
   // This is of the staying children alone, though its range may hold some that are moved.
   internal readonly renumbering: Renumbering?,
 }
   claim are_in_order(@moved)
   claim every move in @moved { move.from.level() == move.to.level() }
+  claim ascend_at_one_level(@landings)
+  claim every move in @moved {
+    every key in @landings { key.level() == move.from.level() }
+  }
+
   claim if @renumbering is some(renumbering) {
     every move in @moved { move.from.level() == renumbering.lowest.level() }
   }
@@ -55,11 +62,11 @@ pub fn place_run(parent: Key?, children: [Key], at: Int, run: [RunItem]) -> Plan
 
   if children.slice(before.size, before.size + run.size) is some(there) and is_run_of(run, there) {
     proof a_run_in_place_has_room(parent, children, before.size, run)
-    return Plan { keys: there, moved: [], renumbering: none }
+    return Plan { keys: there, moved: [], landings: [], renumbering: none }
   }
 
   (keys, renumbering) = family.find_room(staying, before.size, run.size)
-  Plan { keys, moved: moves_of(run, keys), renumbering }
+  Plan { keys, moved: moves_of(run, keys), landings: landings_of(run, keys), renumbering }
 }
 
 // Returns the keys of the run's existing components, and fails at the first that can't go here.
@@ -124,6 +131,21 @@ fn moves_of(run: [RunItem], keys: [Key]) -> List<Move> {
   moves
 }
 
+fn landings_of(run: [RunItem], keys: [Key]) -> List<Key> {
+  require run.size == keys.size
+  proved require ascend_at_one_level(keys)
+  claim are_landings_of(result, run, keys) and ascend_at_one_level(result)
+
+  var landings = List<Key>()
+  for index, item in run {
+    invariant are_landings_of(landings, run[..index], keys) and ascend_at_one_level(landings)
+
+    if item is :existing(_) { landings.push(keys[index]) }
+  }
+
+  landings
+}
+
 // Returns keys for count more children at a position, with a renumbering if too few are free there.
 fn Family.find_room(self, siblings: [Key], at: Size, count: Size) -> (List<Key>, Renumbering?) {
   require at <= siblings.size, 1 <= count < @limit() - siblings.size
@@ -147,10 +169,13 @@ pub fn Plan.moves(self) -> List<Move> {
   if @renumbering is some(renumbering) { @moved + renumbering.moves } else { @moved }
 }
 
-// Returns the ranges of stored keys to rewrite, in order and not overlapping.
+// Returns the ranges of stored keys to rewrite or to refuse, in order and not overlapping.
 pub fn Plan.ranges(self) -> List<Range> {
   claim are_apart(result)
   claim every key: Key { result.any(range => range.has(key)) == @rewrites(key) }
+
+  renumbered =
+    @renumbering?.range() else return ranges_of(@moved.map(move => move.from) + @landings)
 
   ranges = @moved.map(move => move.from.range())
   prove are_apart(ranges)
@@ -158,11 +183,29 @@ pub fn Plan.ranges(self) -> List<Range> {
     ranges.any(range => range.has(key)) == any move in @moved { move.from.range().has(key) }
   }
 
-  renumbered = @renumbering?.range() else return ranges
-
-  // A component that's moved from among the renumbered siblings is in their range already.
+  // The run lands in the renumbered siblings' range, and some of it may come from there too.
   prove every move in @moved { move.from.range().is_inside_or_apart_from(renumbered) }
   around(ranges, renumbered)
+}
+
+// Returns the ranges of components of one level, in order and with none twice.
+fn ranges_of(keys: [Key]) -> List<Range> {
+  proved require every a in keys {
+    every b in keys { a.level() == b.level() }
+  }
+
+  claim are_apart(result)
+  claim every key: Key { result.any(range => range.has(key)) == is_under(keys, key) }
+
+  var sorted = keys.sorted()
+  sorted.dedup()
+  prove every key in sorted { keys.has(key) }
+  prove every key in keys { sorted.has(key) }
+  prove ascend_at_one_level(sorted)
+  ranges = sorted.map(key => key.range())
+  proof ranges_of_one_level_are_apart(sorted, ranges)
+  prove every key: Key { is_under(sorted, key) == is_under(keys, key) }
+  ranges
 }
 
 // Returns these ranges with one more in its place, and without those that are inside it.
@@ -179,15 +222,25 @@ fn around(ranges: [Range], outer: Range) -> List<Range> {
     + ranges.filter(range => outer.last < range.first)
 }
 
-// Returns what any key from before the plan becomes. Like a renumbering, it fails for a key among
-// the renumbered siblings that's under no given component.
+// Returns what any key from before the plan becomes. It fails for a key that's under no given
+// component, if that's among the renumbered siblings or where a moved component lands. Leaving such
+// a key alone would put it inside that component, which may bring the same key along.
 pub fn Plan.new_key(self, key: Key) -> Key fails Problem {
   claim if fails problem { problem == :unlisted_sibling(key) }
 
   if move_over(@moved, key) is some(move) { return move.carry(key) }
 
-  renumbering = @renumbering else return key
-  renumbering.new_key(key)
+  // A renumbering's range holds all the landings, and it knows which siblings are there now.
+  if @renumbering is some(renumbering) { return renumbering.new_key(key) }
+  if @lands_on(key) { fail :unlisted_sibling(key) }
+  key
+}
+
+fn Plan.lands_on(self, key: Key) -> Bool {
+  claim result == is_under(@landings, key)
+
+  index = @landings.partition_point(landing => landing <= key)
+  @landings.get(index - 1) is some(landing) and landing.range().has(key)
 }
 
 // Whether this puts the run at position at, and leaves the staying children in order around it.
@@ -197,13 +250,15 @@ pub spec fn Plan.places(self, parent: Key?, children: [Key], at: Int, run: [RunI
   staying = staying_of(children, run)
   position = staying_of(children[..at], run).size
   is_in_place = @moved.is_empty()
+    and @landings.is_empty()
     and @renumbering is none
     and every i, item in run { item == :existing(@keys[i]) }
 
   are_children(parent, children)
     and is_run_for(parent, children, run)
     and are_children(parent, @keys)
-    and (is_in_place or are_moves_of(@moved, run, @keys))
+    and (is_in_place
+      or (are_moves_of(@moved, run, @keys) and are_landings_of(@landings, run, @keys)))
     and (@renumbering is none or run.size > 0)
     and every key in @keys { has_room(parent, staying, position, key, @renumbering) }
 }
@@ -225,10 +280,24 @@ pub spec fn has_room(
   }
 }
 
-// Whether key is under a component that's moved, or among the renumbered siblings.
+// Whether key is under a component that's moved, before or after, or among the renumbered siblings.
 pub spec fn Plan.rewrites(self, key: Key) -> Bool {
   (any move in @moved { move.from.range().has(key) })
-    or (@renumbering is some(renumbering) and renumbering.range().has(key))
+    or if @renumbering is some(renumbering) {
+      renumbering.range().has(key)
+    } else {
+      is_under(@landings, key)
+    }
+}
+
+pub spec fn is_under(components: [Key], key: Key) -> Bool {
+  any component in components { component.range().has(key) }
+}
+
+spec fn ascend_at_one_level(keys: [Key]) -> Bool {
+  every i, key in keys {
+    every j in 0..i { keys[j].level() == key.level() and keys[j] < key }
+  }
 }
 
 // Whether these are in order, and don't overlap.
@@ -274,6 +343,15 @@ spec fn are_moves_of(moves: [Move], run: [RunItem], keys: [Key]) -> Bool {
     })
 }
 
+// Whether these are the keys at the positions of the existing items, and no others.
+spec fn are_landings_of(landings: [Key], run: [RunItem], keys: [Key]) -> Bool {
+  run.size <= keys.size
+    and (every i, item in run { item == :new or landings.has(keys[i]) })
+    and (every key in landings {
+      any i, item in run { item != :new and key == keys[i] }
+    })
+}
+
 // Whether this names the first of the items that's at fault, and says what's wrong with it.
 pub spec fn Problem.is_true_of_run(self, parent: Key?, children: [Key], run: [RunItem]) -> Bool {
   any i, item in run {
@@ -285,6 +363,14 @@ pub spec fn Problem.is_true_of_run(self, parent: Key?, children: [Key], run: [Ru
       else => false
     }
   }
+}
+
+proof fn ranges_of_one_level_are_apart(keys: [Key], ranges: [Range]) {
+  require ascend_at_one_level(keys), ranges.size == keys.size
+  require every i, range in ranges { range == keys[i].range() }
+
+  claim are_apart(ranges)
+  claim every key: Key { ranges.any(range => range.has(key)) == is_under(keys, key) }
 }
 
 proof fn a_run_in_place_has_room(parent: Key?, children: [Key], start: Int, run: [RunItem]) {

@@ -7,7 +7,7 @@ import codec
 import u128 { U128 }
 import ./findingaid {
   Key, Level, pack, Move, Range, Renumbering, between, first_keys, insert, is_carried, max_children,
-  move_over, Plan, RunItem, place_run, staying_of, has_room, are_children,
+  move_over, Plan, RunItem, place_run, staying_of, has_room, are_children, is_under,
 }
 
 // Finding-aid order: a component comes before its contents, and siblings go by their numbers.
@@ -474,10 +474,13 @@ pub proof fn a_run_lands_at_its_position(
     prove has_room(parent, staying, position, placed, plan.renumbering)
     if plan.renumbering is some(renumbering) {
       lands_on_its_side(renumbering, parent, staying, position, placed, staying_index, key)
-    } else if index < at {
-      sibling_ranges_are_apart(child, placed, key)
     } else {
-      sibling_ranges_are_apart(placed, child, key)
+      nothing_lands_on_a_staying_child(plan, parent, children, at, run, child, key)
+      if index < at {
+        sibling_ranges_are_apart(child, placed, key)
+      } else {
+        sibling_ranges_are_apart(placed, child, key)
+      }
     }
   } else {
     a_plan_leaves_other_parents_alone(plan, parent, children, at, run, key)
@@ -489,6 +492,25 @@ pub proof fn a_run_lands_at_its_position(
       }
     }
   }
+}
+
+proof fn nothing_lands_on_a_staying_child(
+  plan: Plan,
+  parent: Key?,
+  children: [Key],
+  at: Int,
+  run: [RunItem],
+  child: Key,
+  key: Key,
+) {
+  require plan.places(parent, children, at, run), plan.renumbering is none
+  require staying_of(children, run).has(child), child.parent() == parent, child.range().has(key)
+
+  claim not is_under(plan.landings, key)
+
+  landing = plan.landings.first_where(landing => landing.range().has(key)) else return
+  prove plan.keys.has(landing)
+  prove landing.parent() == parent and landing != child
 }
 
 proof fn is_ahead_if_its_child_is(parent: Key?, children: [Key], at: Int, index: Int, key: Key) {
@@ -532,9 +554,23 @@ pub proof fn a_plan_gives_no_key_twice(
   require plan.places(parent, children, at, run), a != b
 
   claim if plan.new_key(a) returns new_a and plan.new_key(b) returns new_b { new_a != new_b }
+
+  if plan.new_key(a) fails or plan.new_key(b) fails { return }
+  if is_in_run(run, a) or is_in_run(run, b) {
+    index = run.find_where(item => holds(item, a) or holds(item, b)) else return
+    only_an_items_contents_land_in_it(plan, parent, children, at, run, index, a)
+    only_an_items_contents_land_in_it(plan, parent, children, at, run, index, b)
+    if run[index] is :existing(from) and from.range().has(a) and from.range().has(b) {
+      a_moved_component_takes_its_contents(plan, parent, children, at, run, index, from, a)
+      a_moved_component_takes_its_contents(plan, parent, children, at, run, index, from, b)
+    }
+  } else {
+    a_plan_keeps_the_rest_in_order(plan, parent, children, at, run, a, b)
+    a_plan_keeps_the_rest_in_order(plan, parent, children, at, run, b, a)
+  }
 }
 
-// So a new component starts with nothing in it.
+// So a new component starts with nothing in it, and a moved one gains nothing that was left behind.
 pub proof fn only_an_items_contents_land_in_it(
   plan: Plan,
   parent: Key?,
@@ -544,9 +580,9 @@ pub proof fn only_an_items_contents_land_in_it(
   index: Int,
   key: Key,
 ) {
-  require plan.places(parent, children, at, run),
-    0 <= index < run.size,
-    can_be_stored(parent, children, key)
+  require plan.places(parent, children, at, run), 0 <= index < run.size
+  require can_be_stored(parent, children, key)
+    or (run[index] != :new and plan.new_key(key) succeeds)
 
   claim plan.keys[index].range().has(plan.new_key(key)) == holds(run[index], key)
 
@@ -561,9 +597,55 @@ pub proof fn only_an_items_contents_land_in_it(
     if run[index] is :existing(other) and other.range().has(key) {
       a_moved_component_takes_its_contents(plan, parent, children, at, run, index, other, key)
     }
-  } else {
+  } else if can_be_stored(parent, children, key) {
     a_run_lands_at_its_position(plan, parent, children, at, run, plan.keys[index], key)
+  } else {
+    a_plan_refuses_just_the_strays_in_its_way(plan, parent, children, at, run, key)
+    if plan.renumbering is some(renumbering) {
+      position = staying_of(children[..at], run).size
+      lands_outside(renumbering, parent, staying_of(children, run), position, plan.keys[index], key)
+    }
   }
+}
+
+// A stray is inside the parent, but under none of its given children. Outside the parent, a plan
+// refuses nothing.
+pub proof fn a_plan_refuses_just_the_strays_in_its_way(
+  plan: Plan,
+  parent: Key?,
+  children: [Key],
+  at: Int,
+  run: [RunItem],
+  stray: Key,
+) {
+  spec is_in_the_way = (plan.renumbering is some(renumbering) and renumbering.range().has(stray))
+    or any i, item in run { item != :new and plan.keys[i].range().has(stray) }
+
+  require plan.places(parent, children, at, run)
+  require not can_be_stored(parent, children, stray), not is_in_run(run, stray)
+
+  claim if is_in_the_way { plan.new_key(stray) fails } else { plan.new_key(stray) == stray }
+  claim plan.ranges().any(range => range.has(stray)) == is_in_the_way
+
+  the_rest_is_only_renumbered(plan, parent, children, at, run, stray)
+  prove not any move in plan.moved { move.from.range().has(stray) }
+  if plan.renumbering is some(renumbering) {
+    staying = staying_of(children, run)
+    position = staying_of(children[..at], run).size
+    prove every key in plan.keys { renumbering.makes_room(parent, staying, position, key) }
+    prove renumbering.makes_room(parent, staying, position, plan.keys[0])
+    prove every move in renumbering.moves { staying.has(move.from) }
+    prove every move in renumbering.moves { not move.from.range().has(stray) }
+    prove every key in plan.keys {
+      if key.range().has(stray) { renumbering.range().has(stray) }
+    }
+
+    prove is_in_the_way == renumbering.range().has(stray)
+  } else {
+    prove is_in_the_way == is_under(plan.landings, stray)
+  }
+
+  prove plan.rewrites(stray) == is_in_the_way
 }
 
 pub proof fn a_plan_accepts_each_stored_key(
@@ -580,7 +662,7 @@ pub proof fn a_plan_accepts_each_stored_key(
 
   if run.find_where(item => holds(item, key)) is some(index) and run[index] is :existing(from) {
     a_moved_component_takes_its_contents(plan, parent, children, at, run, index, from, key)
-  } else if plan.renumbering is not none {
+  } else if run.size > 0 {
     a_run_lands_at_its_position(plan, parent, children, at, run, plan.keys[0], key)
   }
 }

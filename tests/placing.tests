@@ -149,7 +149,7 @@ test "a box that's moved among its siblings takes its folder along" {
   plan = place_boxes([10, 20, 30, 40], 3, moved_boxes([10]))
   expect plan.keys == [box(35)]
   expect plan.moves() == [Move { from: box(10), to: box(35) }]
-  expect plan.ranges() == [box(10).range()]
+  expect plan.ranges() == [box(10).range(), box(35).range()]
   expect plan.new_key(box(10)) == box(35) and plan.new_key(folder(10, 5)) == folder(35, 5)
 
   other = each(pack([7]), pack([7, 2]), pack([7, 2, 1]), box(20), box(30), box(40))
@@ -180,7 +180,8 @@ test "a run may mix new boxes with boxes from any parents" {
   expect plan.keys == [pack([7, 3, 1, 125]), pack([7, 3, 1, 150]), pack([7, 3, 1, 175])]
   expect plan.new_key(pack([8, 1, 1, 9, 2])) == pack([7, 3, 1, 125, 2])
   expect plan.new_key(box(40)) == pack([7, 3, 1, 175])
-  expect plan.ranges() == [box(40).range(), pack([8, 1, 1, 9]).range()]
+  expect plan.ranges()
+    == [box(40), plan.keys[0], plan.keys[2], pack([8, 1, 1, 9])].map(key => key.range())
 
   other = each(box(30), pack([7, 3, 1, 100]), pack([7, 3, 1, 200]), pack([8]))
   expect plan.new_key(other) == other and not plan.ranges().any(range => range.has(other))
