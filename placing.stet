@@ -138,8 +138,6 @@ fn landings_of(run: [RunItem], keys: [Key]) -> List<Key> {
 
   var landings = List<Key>()
   for index, item in run {
-    invariant are_landings_of(landings, run[..index], keys) and ascend_at_one_level(landings)
-
     if item is :existing(_) { landings.push(keys[index]) }
   }
 

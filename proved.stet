@@ -464,7 +464,6 @@ pub proof fn a_run_lands_at_its_position(
 
   if children.find_where(child => child.range().has(key)) is some(index) {
     child = children[index]
-    prove child.parent() == parent and not run.has(:existing(child))
     is_ahead_if_its_child_is(parent, children, at, index, key)
     staying = staying_of(children, run)
     position = staying_of(children[..at], run).size
@@ -601,10 +600,6 @@ pub proof fn only_an_items_contents_land_in_it(
     a_run_lands_at_its_position(plan, parent, children, at, run, plan.keys[index], key)
   } else {
     a_plan_refuses_just_the_strays_in_its_way(plan, parent, children, at, run, key)
-    if plan.renumbering is some(renumbering) {
-      position = staying_of(children[..at], run).size
-      lands_outside(renumbering, parent, staying_of(children, run), position, plan.keys[index], key)
-    }
   }
 }
 
@@ -628,19 +623,15 @@ pub proof fn a_plan_refuses_just_the_strays_in_its_way(
   claim plan.ranges().any(range => range.has(stray)) == is_in_the_way
 
   the_rest_is_only_renumbered(plan, parent, children, at, run, stray)
-  prove not any move in plan.moved { move.from.range().has(stray) }
   if plan.renumbering is some(renumbering) {
     staying = staying_of(children, run)
     position = staying_of(children[..at], run).size
     prove every key in plan.keys { renumbering.makes_room(parent, staying, position, key) }
     prove renumbering.makes_room(parent, staying, position, plan.keys[0])
-    prove every move in renumbering.moves { staying.has(move.from) }
     prove every move in renumbering.moves { not move.from.range().has(stray) }
     prove every key in plan.keys {
       if key.range().has(stray) { renumbering.range().has(stray) }
     }
-
-    prove is_in_the_way == renumbering.range().has(stray)
   } else {
     prove is_in_the_way == is_under(plan.landings, stray)
   }
