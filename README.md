@@ -110,11 +110,14 @@ A collection's parent is `none`. Bad input fails with a `Problem` that says what
 - **No level is skipped.** Put boxes that sit directly in a series in an untitled subseries.
 - **Store the text, or `key.bits.be_bytes()`.** Both sort as the keys do, byte by byte. Or store
   [two integer columns](#two-integer-columns).
-- **Let one writer insert at a time,** by a lock or a serializable transaction, from reading the
-  parent's key and the siblings' to saving the new one. The package keeps no state, so two writers who
-  pass the same neighbors get the same key. Writers under different parents clash too: if one renumbers
-  a box while the other adds a folder to it, the folder ends up in another box or in none. The same goes
-  for a run, from reading the keys of its existing items too.
+- **Let one writer insert, move or remove at a time,** by a lock or a serializable transaction. An
+  insertion holds it from reading the parent's key and the siblings' to saving the new one. The package
+  keeps no state, so two writers who pass the same neighbors get the same key. Writers under different
+  parents clash too: if one renumbers a box while the other adds a folder to it, the folder ends up in
+  another box or in none. The same goes for a run, from reading the keys of its existing items too.
+- **A removal needs the same lock,** from reading the component's key to deleting the rows. If another
+  writer swaps boxes 2 and 3 after you've read box 2's key, that key's range holds the old box 3 and its
+  folders, and you'd delete those.
 - **Remove a component with all that's in its `range()`.** Otherwise a new one that gets its key gets
   the contents too. A key that's left behind is refused only in the range that's renumbered, or where a
   moved component lands. Elsewhere it's left alone.
