@@ -160,8 +160,12 @@ For example, [7, 2, 1, 10, 5] has the text `00000700002000010000000a00000005`, s
 - **Index and sort by the first column and then the second.** That's finding-aid order.
 - **Compare the two as a pair.** A key is in a range just if its `(first, second)` is from
   `range.first.columns()` to `range.last.columns()`, including both.
-- **Keep all 64 bits.** A tool that holds numbers as floats rounds them, and they may then read as
-  another key. The second number of anything above a box is -9223372036854775808, the least there is.
+- **If a tool holds numbers as floats, use the text.** Floats round the columns, which then nearly
+  always read as another key, and that can't be detected. Of 111,110 first keys, ten to a parent, 110
+  came back right and none was refused. Subseries [7, 2, 1] reads as series [7, 2], so removing that
+  key's range takes the whole series.
+- **Keep all 64 bits.** The second number of anything above a box is -9223372036854775808, the least
+  there is.
 
 ## What's proved
 
@@ -230,7 +234,7 @@ For example, [7, 2, 1, 10, 5] has the text `00000700002000010000000a00000005`, s
 - How a run is spaced, that it renumbers only if too few numbers are free, and that it changes no key
   if it's empty or already in place. Also that a run of one new component matches an insertion.
 - That 2,000 siblings fit on each side of a first child with no renumbering.
-- The sums that give a key's two columns from its text.
+- The sums that give a key's two columns from its text, and what floats do to the columns.
 - The wording of each `Problem`, and which is named if a call has faults of different kinds.
 - That JSON holds a key as its text.
 - Long sequences of insertions and removals, and of plans, which are compared with a plain outline.

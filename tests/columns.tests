@@ -93,3 +93,27 @@ test "the README's sums give the columns from a key's text" (inner: Key) {
 test "any two numbers read as the text that they spell does" (first: Int, second: Int) {
   expect Key.from_columns(first, second) == Key.read(first.sort_key() + second.sort_key())
 }
+
+fn read_through_floats(key: Key) -> Key? {
+  (first, second) = key.columns()
+  Key.from_columns(try F64(first).to_int(), try F64(second).to_int())
+}
+
+fn ten_to_a_parent() -> List<Key> {
+  var keys = first_keys(none, 10), parents = keys
+  for _ in 1..5 {
+    parents = parents.flat_map(parent => first_keys(parent, 10))
+    keys += parents
+  }
+
+  keys
+}
+
+// The README gives this example and these figures.
+test "columns that pass through floats nearly always read as another key, with no refusal" {
+  expect read_through_floats(pack([7, 2, 1])) == pack([7, 2])
+
+  keys = ten_to_a_parent()
+  expect keys.size == 111_110 and keys.all(key => read_through_floats(key) is not none)
+  expect keys.count(key => read_through_floats(key) == key) == 110
+}
