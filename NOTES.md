@@ -58,5 +58,5 @@ None.
 - Of several faults in a call that places a run, the one named is the parent's, or else the first
   child's, the position's, the first item's or the number of children, in that order.
 - `first_keys` accepts any count up to the level's limit, whatever memory that takes. That memory, and
-  the cost of renumbering in a parent that's over half full, stay as README.md gives them.
+  the cost of renumbering among siblings that start close together, stay as README.md gives them.
 - A key's text is written in lower case, and read in either case.

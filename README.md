@@ -127,10 +127,16 @@ A collection's parent is `none`. Bad input fails with a `Problem` that says what
   may move into a later range. Then add the keys of the `:new` items alone.
 
 Sorting 1.1 million keys took about 0.1 s. A renumbering spreads out more siblings than it has to, so
-that the next one is further off. Over 10,000 insertions at one spot, that came to about 7 moves an
-insertion for boxes, 8 for collections and 12 for series. Once a parent has used over half of its
-numbers, the average keeps growing: among 600,000 series, it was about 56 over 500 insertions at one
-spot, and 139 over 5,000.
+that the next one is further off. In a parent that starts empty, 10,000 insertions at one spot averaged
+about 7 moves each for boxes, 8 for collections and 12 for series.
+
+It costs more where siblings start close together, well before a parent is half full, and the average
+keeps growing with the insertions. These are the average moves for insertions at the middle:
+
+| The parent starts with | Over 500 insertions | Over 5,000 |
+|-|-|-|
+| 400,000 series with first keys (38% full) | 35 | 87 |
+| 600,000 series with first keys (57% full) | 56 | 139 |
 
 Planning a shuffled run of a million existing components took about 1 s, and so did finding their new
 keys. For all 16,777,215 collections, those took 33 s and 23 s, and 2.1 GB. Among 100,000 evenly spaced
