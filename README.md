@@ -139,8 +139,9 @@ keeps growing with the insertions. These are the average moves for insertions at
 | 600,000 series with first keys (57% full) | 56 | 139 |
 
 Planning a shuffled run of a million existing components took about 1 s, and so did finding their new
-keys. For all 16,777,215 collections, those took 33 s and 23 s, and 2.1 GB. Among 100,000 evenly spaced
-series, a run of 50 new ones renumbered 8 of them, and a run of 5,000 renumbered 1,024.
+keys. For all 16,777,215 collections, those took 33 s and 23 s, and 2.1 GB. Listing the plan's ranges
+took 2 s and 1 GB more. Among 100,000 evenly spaced series, a run of 50 new ones renumbered 8 of them,
+and a run of 5,000 renumbered 1,024.
 
 ## Two integer columns
 
