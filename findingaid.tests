@@ -184,6 +184,33 @@ test "with no room, only the nearby siblings are spread out" {
   expect renumbering.range() == Range { first: box(101), last: pack([7, 2, 1, 199, 0xffff_ffff]) }
 }
 
+test "a tight spot among boxes numbered in twos moves two on each side" {
+  numbers = (List.filled_by(1000, index => 2 * (index + 1)) + [1001]).sorted()
+  :needs_renumbering(key, renumbering) = insert_box(numbers, 500) else panic("there was room")
+
+  expect key == box(1000) and renumbering.start == 498
+  expect renumbering.moves.map(move => move.from) == boxes([998, 1000, 1001, 1002])
+  expect renumbering.moves.map(move => move.to) == boxes([997, 998, 1001, 1002])
+  expect renumbering.new_key(pack([7, 2, 1, 1000, 7])) == pack([7, 2, 1, 998, 7])
+  expect renumbering.range() == Range { first: box(997), last: pack([7, 2, 1, 1003, 0xffff_ffff]) }
+}
+
+test "if no sibling stays, the range is all that's inside the parent" {
+  :needs_renumbering(key, renumbering) = insert_box([1, 2], 1) else panic("there was room")
+
+  expect key == box(2_147_483_648)
+  expect renumbering.moves.map(move => (move.from, move.to))
+    == [(box(1), box(1_073_741_824)), (box(2), box(3_221_225_472))]
+  expect renumbering.range()
+    == Range { first: box(1), last: pack([7, 2, 1, 4_294_967_295, 4_294_967_295]) }
+
+  stray = pack([7, 2, 1, 4_000_000_000, 3])
+  expect renumbering.new_key(stray) fails :unlisted_sibling(named) and named == stray
+
+  outside = each(pack([7, 2, 1]), pack([7, 2, 2]))
+  expect renumbering.new_key(outside) == outside
+}
+
 test "room is made before the first number and after the last" {
   expect insert_box([1], 0) is :needs_renumbering(first, front) and first < front.moves[0].to
   expect insert_box([0xffff_ffff], 1) is :needs_renumbering(last, back) and back.moves[0].to < last
@@ -228,6 +255,12 @@ test "an insertion needs the parent's children in order, and a position among th
   expect insert_box([10, 20], 3) fails :no_such_position(3)
   expect insert(pack([7, 2, 2]), boxes([10]), 0) fails :not_a_child(key) and key == box(10)
   expect insert(folder, [], 0) fails :inside_folder(key) and key == folder
+}
+
+test "of several faults, the parent's comes first, then the siblings', then the position's" {
+  parent = pack([7, 2, 1, 10, 5])
+  expect insert(parent, boxes([20, 10]), 9) fails :inside_folder(key) and key == parent
+  expect insert_box([20, 10], 9) fails :out_of_order(key) and key == box(10)
 }
 
 test "of several siblings at fault, the first is named, wherever the insertion is" {

@@ -194,6 +194,14 @@ test "a series goes to either end of another collection, with all that's in it" 
   expect plan.new_key(folder(10, 5)) == pack([9, first, 1, 10, 5])
 }
 
+test "a box that lands on its own key is still listed, and has one range" {
+  plan = place_boxes([10, 20, 40], 1, [:existing(box(20)), :new])
+  expect plan.keys == [box(20), box(30)]
+  expect plan.moves() == [Move { from: box(20), to: box(20) }]
+  expect plan.ranges() == [box(20).range()]
+  expect plan.new_key(folder(20, 5)) == folder(20, 5)
+}
+
 test "two boxes change places in the numbers that they leave" {
   plan = place_boxes([1, 2, 3, 4], 1, moved_boxes([3, 2]))
   expect plan.keys == [box(2), box(3)]
@@ -227,6 +235,21 @@ test "the renumbered siblings have one range, in order among those of the moved 
     == [earlier, box(50), box(150), box(300), later, box(110), box(111)]
 }
 
+test "a folder that's moved past the last number renumbers just its new box's folders" {
+  folders = [folder(10, 4_294_967_294), folder(10, 4_294_967_295)]
+  plan = place_run(box(10), folders, 2, [:existing(folder(20, 5))])
+  expect plan.keys == [folder(10, 3_221_225_472)] and plan.new_key(folder(20, 5)) == plan.keys[0]
+  expect folders.map(key => plan.new_key(key))
+    == [folder(10, 1_073_741_824), folder(10, 2_147_483_648)]
+  expect plan.ranges() == [
+    Range { first: folder(10, 1), last: folder(10, 4_294_967_295) },
+    Range { first: folder(20, 5), last: folder(20, 5) },
+  ]
+
+  other = each(box(10), box(20), folder(20, 6))
+  expect plan.new_key(other) == other
+}
+
 test "a stray folder among the renumbered siblings is refused, but not one in a box that's moved" {
   plan = place_boxes([100, 110, 111, 150, 200], 2, moved_boxes([150]))
   expect plan.new_key(folder(150, 1)) == folder(150, 1) and plan.keys == [box(150)]
@@ -253,6 +276,25 @@ test "a stray subseries is refused where a series from another collection lands"
   stray = pack([9, 1256, 4])
   expect plan.new_key(stray) fails :unlisted_sibling(key) and key == stray
   expect is_in_ranges(plan, stray)
+}
+
+test "a stray series is refused where a collection lands, and not beside it" {
+  plan = place_run(none, [pack([100]), pack([200]), pack([300])], 0, [:existing(pack([300]))])
+  expect plan.keys == [pack([50])]
+  expect plan.new_key(pack([300, 2, 1, 10, 5])) == pack([50, 2, 1, 10, 5])
+  expect plan.ranges() == [pack([50]).range(), pack([300]).range()]
+  expect plan.new_key(pack([50, 4])) fails :unlisted_sibling(key) and key == pack([50, 4])
+  expect plan.new_key(pack([51, 4])) == pack([51, 4])
+}
+
+test "in a mixed run, a stray folder is refused under the moved box but not under the new ones" {
+  plan = place_boxes([10, 40, 70], 1, [:new, :existing(box(70)), :new])
+  expect plan.keys == [box(17), box(25), box(32)]
+  expect plan.ranges() == [box(25).range(), box(70).range()]
+  expect plan.new_key(folder(25, 1)) fails :unlisted_sibling(key) and key == folder(25, 1)
+
+  stray = folder(each(17, 32), 1)
+  expect plan.new_key(stray) == stray
 }
 
 test "a stray folder keeps its key if the moved box lands elsewhere" {
@@ -295,4 +337,20 @@ test "of several faults, the children's come first, then the position's, then th
   expect place_boxes([20, 10], 3, run) fails :out_of_order(_)
   expect place_boxes([10, 20], 3, run) fails :no_such_position(3)
   expect place_boxes([10, 20], 2, run) fails :not_among_children(_)
+}
+
+test "a run's parent is checked before its children and its position" {
+  expect place_run(folder(10, 5), [box(20), box(10)], 9, [:new]) fails :inside_folder(key)
+    and key == folder(10, 5)
+}
+
+test "a full parent is the last fault to be named, and takes an empty run" {
+  collection = pack([7])
+  series = first_keys(collection, 1_048_575)
+  expect insert(collection, series, -1) fails :no_such_position(-1)
+  expect place_run(collection, series, 0, [:new, :existing(box(10))]) fails :wrong_level(key)
+    and key == box(10)
+
+  plan = place_run(collection, series, 0, [])
+  expect plan.keys.is_empty() and plan.moves().is_empty() and plan.ranges().is_empty()
 }
