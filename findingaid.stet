@@ -14,7 +14,7 @@ import codec
 import u128 { U128 }
 import ./numbering { Window }
 
-part nesting, insertion, renumbering, placing, storage
+part nesting, family, insertion, renumbering, placing, storage
 
 // A component's depth is the size of its place, and its number is from 1 to max_number.
 pub table Level | depth: Int | max_number: Int {

@@ -42,45 +42,43 @@ pub fn between(parent: Key?, left: Key?, right: Key?) -> Key? fails Problem {
   family.child(try numbering.pick(low, high, family.limit()))
 }
 
-// The keys that one parent's children can have. level is theirs.
-type Family { parent: Key?, level: Level }
-  where Int(level) == if parent is some(key) { key.level().depth } else { 0 }
+// The new component's key. If it comes with a renumbering, it's only right once that's applied.
+pub type Insertion = fits(Key) | needs_renumbering(Key, Renumbering)
 
-fn Family.of(parent: Key?) -> Family {
-  key = parent else return Family { parent, level: :collection }
-  level = Level.all.get(key.level().depth) else fail Problem.inside_folder(key)
-  Family { parent, level }
-}
+// Finds a key for a new child of parent, which will be at position at among its siblings. siblings
+// has the keys of all the parent's children, in order.
+pub fn insert(parent: Key?, siblings: [Key], at: Int) -> Insertion fails Problem {
+  spec left = siblings.get(at - 1)
+  spec right = siblings.get(at)
 
-fn Family.limit(self) -> numbering.Limit { @level.max_number + 1 }
+  claim succeeds
+    == (are_children(parent, siblings) and 0 <= at <= siblings.size < max_children(parent))
 
-fn Family.child(self, number: Int) -> Key {
-  require 0 < number < @limit()
-  claim result.parent() == @parent and result.number() == number
-
-  Key { bits: with_digit(@parent?.bits else u128.zero, @level, number) }
-}
-
-fn Family.number_of(self, key: Key) -> Int {
-  claim succeeds == (key.parent() == @parent)
-  claim if succeeds { result == key.number() and 0 < result < @limit() }
-  claim if fails problem { problem == :not_a_child(key) }
-
-  if key.parent() != @parent { fail Problem.not_a_child(key) }
-  key.number()
-}
-
-pub spec fn can_have_children(parent: Key?) -> Bool { parent?.level() != :folder }
-
-pub spec fn max_children(parent: Key?) -> Int {
-  Level.all.get(place_of(parent).size)?.max_number else 0
-}
-
-// Whether these are children of parent, in order and with no key twice.
-pub spec fn are_children(parent: Key?, keys: [Key]) -> Bool {
-  every i, key in keys {
-    key.parent() == parent and every j in 0..i { keys[j] < key }
+  claim if succeeds and result is :fits(key) {
+    fits_between(key, parent, left, right) and between(parent, left, right) == key
   }
+
+  claim if succeeds and result is :needs_renumbering(key, renumbering) {
+    renumbering.makes_room(parent, siblings, at, key)
+      and every other: Key { not fits_between(other, parent, left, right) }
+  }
+
+  claim if fails problem {
+    problem.is_true_of_siblings(parent, siblings)
+      or problem.is_true_of_count(parent, siblings.size + 1)
+      or (problem is :no_such_position(position)
+        and position == at
+        and not 0 <= at <= siblings.size)
+  }
+
+  family = Family.of(parent)
+  numbers = family.numbers_of(siblings)
+  if not 0 <= at <= siblings.size { fail :no_such_position(at) }
+  if siblings.size >= family.level.max_number { fail :too_many_siblings(family.level) }
+  if between(parent, siblings.get(at - 1), siblings.get(at)) is some(key) { return :fits(key) }
+
+  (keys, renumbering) = family.make_room(siblings, numbers, at, 1)
+  :needs_renumbering(keys[0], renumbering)
 }
 
 pub spec fn are_neighbors(parent: Key?, left: Key?, right: Key?) -> Bool {
@@ -94,17 +92,6 @@ pub spec fn fits_between(key: Key, parent: Key?, left: Key?, right: Key?) -> Boo
   key.parent() == parent
     and (if left is some(neighbor) { neighbor < key })
     and (if right is some(neighbor) { key < neighbor })
-}
-
-// Whether this says why parent can't have count children.
-pub spec fn Problem.is_true_of_count(self, parent: Key?, count: Int) -> Bool {
-  match self {
-    :inside_folder(key) => key == parent and key.level() == :folder
-    :too_many_siblings(level) =>
-      level.depth == place_of(parent).size + 1 and count > level.max_number
-    :negative_count(given) => given == count and count < 0
-    else => false
-  }
 }
 
 pub spec fn Problem.is_true_of_neighbors(self, parent: Key?, left: Key?, right: Key?) -> Bool {

@@ -53,7 +53,7 @@ pub fn place_run(parent: Key?, children: [Key], at: Int, run: [RunItem]) -> Plan
   _ = family.numbers_of(children)
   if not 0 <= at <= children.size { fail :no_such_position(at) }
 
-  leaving = family.existing_keys(children, run)
+  leaving = existing_keys(family, children, run)
   before = children[..at].filter(key => not leaving.has(key))
   staying = before + children[at..].filter(key => not leaving.has(key))
   prove before == staying_of(children[..at], run)
@@ -70,24 +70,24 @@ pub fn place_run(parent: Key?, children: [Key], at: Int, run: [RunItem]) -> Plan
 }
 
 // Returns the keys of the run's existing components, and fails at the first that can't go here.
-fn Family.existing_keys(self, children: [Key], run: [RunItem]) -> Set<Key> {
-  proved require are_children(@parent, children)
-  claim succeeds == is_run_for(@parent, children, run)
+fn existing_keys(family: Family, children: [Key], run: [RunItem]) -> Set<Key> {
+  proved require are_children(family.parent, children)
+  claim succeeds == is_run_for(family.parent, children, run)
   claim if succeeds {
     every key: Key { result.has(key) == run.has(:existing(key)) }
   }
 
-  claim if fails problem { problem.is_true_of_run(@parent, children, run) }
+  claim if fails problem { problem.is_true_of_run(family.parent, children, run) }
 
   var keys = Set<Key>()
   for index, item in run {
-    invariant is_run_for(@parent, children, run[..index])
+    invariant is_run_for(family.parent, children, run[..index])
     invariant every key: Key { keys.has(key) == run[..index].has(:existing(key)) }
 
     :existing(key) = item else continue
-    if key.level() != @level { fail Problem.wrong_level(key) }
+    if key.level() != family.level { fail Problem.wrong_level(key) }
     if keys.has(key) { fail Problem.repeated_item(key) }
-    if key.parent() == @parent and not is_among(children, key) {
+    if key.parent() == family.parent and not is_among(children, key) {
       fail Problem.not_among_children(key)
     }
 
@@ -142,23 +142,6 @@ fn landings_of(run: [RunItem], keys: [Key]) -> List<Key> {
   }
 
   landings
-}
-
-// Returns keys for count more children at a position, with a renumbering if too few are free there.
-fn Family.find_room(self, siblings: [Key], at: Size, count: Size) -> (List<Key>, Renumbering?) {
-  require at <= siblings.size, 1 <= count < @limit() - siblings.size
-  proved require are_children(@parent, siblings)
-  claim result.0.size == count and are_children(@parent, result.0)
-  claim every key in result.0 { has_room(@parent, siblings, at, key, result.1) }
-
-  low = siblings.get(at - 1)?.number() else 0
-  high = siblings.get(at)?.number() else @limit()
-  if numbering.pick_run(low, high, count, @limit()) is some(free) {
-    return (free.map(number => @child(number)), none)
-  }
-
-  (keys, renumbering) = @make_room(siblings, siblings.map(key => key.number()), at, count)
-  (keys, renumbering)
 }
 
 // Returns the old and new key of each component that's moved, and then of each sibling that's
@@ -259,23 +242,6 @@ pub spec fn Plan.places(self, parent: Key?, children: [Key], at: Int, run: [RunI
       or (are_moves_of(@moved, run, @keys) and are_landings_of(@landings, run, @keys)))
     and (@renumbering is none or run.size > 0)
     and every key in @keys { has_room(parent, staying, position, key, @renumbering) }
-}
-
-// Whether key comes at this position among the siblings, after any renumbering.
-pub spec fn has_room(
-  parent: Key?,
-  siblings: [Key],
-  at: Int,
-  key: Key,
-  renumbering: Renumbering?,
-) -> Bool {
-  if renumbering is some(needed) {
-    needed.makes_room(parent, siblings, at, key)
-  } else {
-    every i, sibling in siblings {
-      if i < at { sibling < key } else { key < sibling }
-    }
-  }
 }
 
 // Whether key is under a component that's moved, before or after, or among the renumbered siblings.

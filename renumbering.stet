@@ -1,9 +1,6 @@
-// Makes room for a component whose neighbors leave none.
+// Applies the renumbering that made room among siblings.
 
 part of findingaid
-
-// The new component's key. If it comes with a renumbering, it's only right once that's applied.
-pub type Insertion = fits(Key) | needs_renumbering(Key, Renumbering)
 
 pub data Move { from: Key, to: Key }
 
@@ -21,98 +18,6 @@ pub type Renumbering {
   claim every i, move in @moves {
     every j in 0..i { @moves[j].from < move.from and @moves[j].to < move.to }
   }
-
-// Finds a key for a new child of parent, which will be at position at among its siblings. siblings
-// has the keys of all the parent's children, in order.
-pub fn insert(parent: Key?, siblings: [Key], at: Int) -> Insertion fails Problem {
-  spec left = siblings.get(at - 1)
-  spec right = siblings.get(at)
-
-  claim succeeds
-    == (are_children(parent, siblings) and 0 <= at <= siblings.size < max_children(parent))
-
-  claim if succeeds and result is :fits(key) {
-    fits_between(key, parent, left, right) and between(parent, left, right) == key
-  }
-
-  claim if succeeds and result is :needs_renumbering(key, renumbering) {
-    renumbering.makes_room(parent, siblings, at, key)
-      and every other: Key { not fits_between(other, parent, left, right) }
-  }
-
-  claim if fails problem {
-    problem.is_true_of_siblings(parent, siblings)
-      or problem.is_true_of_count(parent, siblings.size + 1)
-      or (problem is :no_such_position(position)
-        and position == at
-        and not 0 <= at <= siblings.size)
-  }
-
-  family = Family.of(parent)
-  numbers = family.numbers_of(siblings)
-  if not 0 <= at <= siblings.size { fail :no_such_position(at) }
-  if siblings.size >= family.level.max_number { fail :too_many_siblings(family.level) }
-  if between(parent, siblings.get(at - 1), siblings.get(at)) is some(key) { return :fits(key) }
-
-  (keys, renumbering) = family.make_room(siblings, numbers, at, 1)
-  :needs_renumbering(keys[0], renumbering)
-}
-
-// Spreads out the siblings around a position, and returns keys for count more children there.
-fn Family.make_room(
-  self,
-  siblings: [Key],
-  numbers: [Int],
-  at: Size,
-  count: Size,
-) -> (List<Key>, Renumbering) {
-  require at <= siblings.size == numbers.size, 1 <= count < @limit() - siblings.size
-  proved require are_children(@parent, siblings), numbering.ascends_between(numbers, 0, @limit())
-  proved require every i, key in siblings { numbers[i] == key.number() }
-  claim result.0.size == count and are_children(@parent, result.0)
-  claim every key in result.0 { result.1.makes_room(@parent, siblings, at, key) }
-
-  Window { start, end, low, high } = numbering.window_around(numbers, at, count, @limit())
-  fresh = numbering.spread(low, high, end - start + count)
-  moves = List.filled_by(end - start, index => Move {
-    from: siblings[start + index],
-    to: @child(fresh[if start + index < at { index } else { index + count }]),
-  })
-
-  keys = List.filled_by(count, index => @child(fresh[at - start + index]))
-  lowest = @child(low + 1)
-  highest = @child(high - 1)
-
-  // The window's siblings lie between the two that are just outside it.
-  prove every i in start..end { low < siblings[i].number() < high }
-  prove every i in start..end {
-    siblings[i].parent() == @parent and lowest <= siblings[i] <= highest
-  }
-
-  (keys, Renumbering { start, moves, lowest, highest })
-}
-
-fn Family.numbers_of(self, siblings: [Key]) -> List<Int> {
-  claim succeeds == are_children(@parent, siblings)
-  claim if succeeds {
-    result.size == siblings.size and numbering.ascends_between(result, 0, @limit())
-  }
-
-  claim if succeeds {
-    every i, key in siblings { result[i] == key.number() }
-  }
-
-  claim if fails problem { problem.is_true_of_siblings(@parent, siblings) }
-
-  var numbers = List<Int>()
-  for key in siblings {
-    number = @number_of(key)
-    if numbers.last() is some(previous) and number <= previous { fail Problem.out_of_order(key) }
-    numbers.push(number)
-  }
-
-  numbers
-}
 
 // Returns the range that has every key that changes, both before and after.
 pub fn Renumbering.range(self) -> Range { Range { first: @lowest, last: @highest.range().last } }
@@ -172,18 +77,6 @@ pub spec fn are_in_order(moves: [Move]) -> Bool {
   every i, move in moves {
     every j in 0..i {
       moves[j].from.level() == move.from.level() and moves[j].from < move.from
-    }
-  }
-}
-
-// Whether this names the first of the siblings that's at fault, and says what's wrong with it.
-pub spec fn Problem.is_true_of_siblings(self, parent: Key?, siblings: [Key]) -> Bool {
-  any i, sibling in siblings {
-    are_children(parent, siblings[..i]) and match self {
-      :not_a_child(key) => key == sibling and key.parent() != parent
-      :out_of_order(key) =>
-        key == sibling and key.parent() == parent and i > 0 and key <= siblings[i - 1]
-      else => false
     }
   }
 }
