@@ -13,6 +13,29 @@ fn Family.of(parent: Key?) -> Family {
   Family { parent, level }
 }
 
+// Returns parent's family, if these are its children in order and at is a position among them.
+fn Family.checked(parent: Key?, children: [Key], at: Int) -> Family {
+  claim succeeds
+    == (can_have_children(parent) and are_children(parent, children) and 0 <= at <= children.size)
+
+  claim if succeeds { result.parent == parent }
+  claim if fails problem { problem.is_true_of_position(parent, children, at) }
+
+  family = Family.of(parent)
+  var previous = 0
+  for index, key in children {
+    invariant are_children(parent, children[..index])
+    invariant previous == (children.get(index - 1)?.number() else 0)
+
+    number = family.number_of(key)
+    if number <= previous { fail Problem.out_of_order(key) }
+    previous = number
+  }
+
+  if not 0 <= at <= children.size { fail Problem.no_such_position(at) }
+  family
+}
+
 fn Family.limit(self) -> numbering.Limit { @level.max_number + 1 }
 
 fn Family.child(self, number: Int) -> Key {
@@ -31,30 +54,14 @@ fn Family.number_of(self, key: Key) -> Int {
   key.number()
 }
 
-fn Family.numbers_of(self, siblings: [Key]) -> List<Int> {
-  claim succeeds == are_children(@parent, siblings)
-  claim if succeeds {
-    result.size == siblings.size and numbering.ascends_between(result, 0, @limit())
-  }
-
-  claim if succeeds {
-    every i, key in siblings { result[i] == key.number() }
-  }
-
-  claim if fails problem { problem.is_true_of_siblings(@parent, siblings) }
-
-  var numbers = List<Int>()
-  for key in siblings {
-    number = @number_of(key)
-    if numbers.last() is some(previous) and number <= previous { fail Problem.out_of_order(key) }
-    numbers.push(number)
-  }
-
-  numbers
-}
-
 // Returns keys for count more children at a position, with a renumbering if too few are free there.
-fn Family.find_room(self, siblings: [Key], at: Size, count: Size) -> (List<Key>, Renumbering?) {
+// It's inline so that an insertion doesn't allocate a list for its one key.
+inline fn Family.find_room(
+  self,
+  siblings: [Key],
+  at: Size,
+  count: Size,
+) -> (List<Key>, Renumbering?) {
   require at <= siblings.size, 1 <= count < @limit() - siblings.size
   proved require are_children(@parent, siblings)
   claim result.0.size == count and are_children(@parent, result.0)
@@ -62,29 +69,24 @@ fn Family.find_room(self, siblings: [Key], at: Size, count: Size) -> (List<Key>,
 
   low = siblings.get(at - 1)?.number() else 0
   high = siblings.get(at)?.number() else @limit()
-  if numbering.pick_run(low, high, count, @limit()) is some(free) {
-    return (free.map(number => @child(number)), none)
+  gap = Gap { low, high, limit: @limit() }
+  if gap.has_room_for(count) {
+    return (List.filled_by(count, index => @child(gap.pick(index, count))), none)
   }
 
-  (keys, renumbering) = @make_room(siblings, siblings.map(key => key.number()), at, count)
+  (keys, renumbering) = @make_room(siblings, at, count)
   (keys, renumbering)
 }
 
 // Spreads out the siblings around a position, and returns keys for count more children there.
-fn Family.make_room(
-  self,
-  siblings: [Key],
-  numbers: [Int],
-  at: Size,
-  count: Size,
-) -> (List<Key>, Renumbering) {
-  require at <= siblings.size == numbers.size, 1 <= count < @limit() - siblings.size
-  proved require are_children(@parent, siblings), numbering.ascends_between(numbers, 0, @limit())
-  proved require every i, key in siblings { numbers[i] == key.number() }
+fn Family.make_room(self, siblings: [Key], at: Size, count: Size) -> (List<Key>, Renumbering) {
+  require at <= siblings.size, 1 <= count < @limit() - siblings.size
+  proved require are_children(@parent, siblings)
   claim result.0.size == count and are_children(@parent, result.0)
   claim every key in result.0 { result.1.makes_room(@parent, siblings, at, key) }
 
-  Window { start, end, low, high } = numbering.window_around(numbers, at, count, @limit())
+  Window { start, end, low, high } =
+    numbering.window_around(siblings, key => key.number(), at, count, @limit())
   fresh = numbering.spread(low, high, end - start + count)
   moves = List.filled_by(end - start, index => Move {
     from: siblings[start + index],
@@ -131,6 +133,15 @@ pub spec fn has_room(
     every i, sibling in siblings {
       if i < at { sibling < key } else { key < sibling }
     }
+  }
+}
+
+// Whether this says why at isn't a position among parent's children, as they're given.
+pub spec fn Problem.is_true_of_position(self, parent: Key?, children: [Key], at: Int) -> Bool {
+  match self {
+    :inside_folder(key) => key == parent and key.level() == :folder
+    :no_such_position(position) => position == at and not 0 <= at <= children.size
+    else => @is_true_of_siblings(parent, children)
   }
 }
 

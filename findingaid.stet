@@ -12,7 +12,7 @@ must terminate
 
 import codec
 import u128 { U128 }
-import ./numbering { Window }
+import ./numbering { Gap, Window }
 
 part nesting, family, insertion, renumbering, placing, storage
 

@@ -39,7 +39,8 @@ pub fn between(parent: Key?, left: Key?, right: Key?) -> Key? fails Problem {
   high = if right is some(key) { family.number_of(key) } else { family.limit() }
   if right is some(key) and high <= low { fail :out_of_order(key) }
 
-  family.child(try numbering.pick(low, high, family.limit()))
+  gap = Gap { low, high, limit: family.limit() }
+  if gap.has_room_for(1) { family.child(gap.pick(0, 1)) } else { none }
 }
 
 // The new component's key. If it comes with a renumbering, it's only right once that's applied.
@@ -64,21 +65,17 @@ pub fn insert(parent: Key?, siblings: [Key], at: Int) -> Insertion fails Problem
   }
 
   claim if fails problem {
-    problem.is_true_of_siblings(parent, siblings)
+    problem.is_true_of_position(parent, siblings, at)
       or problem.is_true_of_count(parent, siblings.size + 1)
-      or (problem is :no_such_position(position)
-        and position == at
-        and not 0 <= at <= siblings.size)
   }
 
-  family = Family.of(parent)
-  numbers = family.numbers_of(siblings)
-  if not 0 <= at <= siblings.size { fail :no_such_position(at) }
+  family = Family.checked(parent, siblings, at)
   if siblings.size >= family.level.max_number { fail :too_many_siblings(family.level) }
-  if between(parent, siblings.get(at - 1), siblings.get(at)) is some(key) { return :fits(key) }
 
-  (keys, renumbering) = family.make_room(siblings, numbers, at, 1)
-  :needs_renumbering(keys[0], renumbering)
+  match family.find_room(siblings, at, 1) {
+    (keys, none) => :fits(keys[0])
+    (keys, some(renumbering)) => :needs_renumbering(keys[0], renumbering)
+  }
 }
 
 pub spec fn are_neighbors(parent: Key?, left: Key?, right: Key?) -> Bool {

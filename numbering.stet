@@ -4,40 +4,21 @@
 
 pub type Limit = Int where 2 <= it <= 1 << 32
 
-// Returns a number between low and high, if there is one.
-pub fn pick(low: Int, high: Int, limit: Limit) -> Int? {
-  require 0 <= low < high <= limit
-  claim if result is some(number) { low < number < high } else { high == low + 1 }
+// The free numbers between two neighbors.
+pub data Gap { low: Int, high: Int, limit: Limit } where 0 <= low < high <= limit
 
-  half = (high - low) / 2
-  if half == 0 { return none }
+pub fn Gap.has_room_for(self, count: Size) -> Bool { count < @high - @low }
 
-  step = min(half, stride(limit))
-  if low > 0 and high == limit { return low + step }
-  if low == 0 and high < limit { return high - step }
-  low + half
-}
+// Returns the number at this index, among count new ones that go in the gap. At an end they go
+// outward from their one neighbor, and elsewhere they're spread evenly.
+pub fn Gap.pick(self, index: Size, count: Size) -> Int {
+  require index < count, @has_room_for(count)
+  claim @low < result < @high
 
-// Returns count numbers between low and high, if there are that many. A count of 1 gets pick's.
-pub fn pick_run(low: Int, high: Int, count: Size, limit: Limit) -> List<Int>? {
-  require 0 <= low < high <= limit
-  claim (result is none) == (count >= high - low)
-  claim if result is some(numbers) {
-    numbers.size == count and ascends_between(numbers, low, high)
-  }
-
-  if count >= high - low { return none }
-
-  step = min((high - low) / (count + 1), stride(limit))
-  if low > 0 and high == limit {
-    return List.filled_by(count, index => low + (index + 1) * step)
-  }
-
-  if low == 0 and high < limit {
-    return List.filled_by(count, index => high - (count - index) * step)
-  }
-
-  spread(low, high, count)
+  step = min((@high - @low) / (count + 1), stride(@limit))
+  if @low > 0 and @high == @limit { return @low + (index + 1) * step }
+  if @low == 0 and @high < @limit { return @high - (count - index) * step }
+  spread_at(@low, @high, index, count)
 }
 
 // Most components are added at an end, where halving would use up the room in 20 to 32 additions.
@@ -54,8 +35,14 @@ pub fn spread(low: Int, high: Int, count: Size) -> List<Int> {
   claim result.size == count and ascends_between(result, low, high)
   claim every i, number in result { number == low + (i + 1) * (high - low) / (count + 1) }
 
+  List.filled_by(count, index => spread_at(low, high, index, count))
+}
+
+fn spread_at(low: Int, high: Int, index: Size, count: Size) -> Int {
+  require 0 <= low < high <= 1 << 32, index < count < high - low
+
   // The product can be nearly 2^64, which is too large for an Int.
-  List.filled_by(count, index => low + Int(u64(index + 1) * u64(high - low) / u64(count + 1)))
+  low + Int(u64(index + 1) * u64(high - low) / u64(count + 1))
 }
 
 pub spec fn ascends_between(numbers: [Int], low: Int, high: Int) -> Bool {
@@ -74,39 +61,55 @@ fn Window.spare(self, count: Size) -> Int {
   @high - @low - 1 - (@end - @start) - count
 }
 
-// Returns the siblings to spread out, so that count more fit at this position.
+// Whether each gap would get as many spare numbers as the window has siblings. A larger window has
+// to be roomier, so that the smaller ones inside it take a while to fill.
+fn Window.is_roomy(self, count: Size) -> Bool {
+  require 0 <= @low <= 1 << 32, 0 <= @high <= 1 << 32, @start <= @end
+
+  // The siblings and the new ones have a gap before each, and one after the last. The new ones
+  // count as one here, or a long run that's a number short would move far too many siblings.
+  siblings = @end - @start
+  gaps = siblings + 2
+  @spare(count) / gaps >= siblings
+}
+
+// Returns the siblings to spread out, so that count more fit at this position. It only asks for the
+// numbers of a few, so that nobody has to list them all.
 //
-// Moving as few as possible would leave no gaps, and a run of insertions at one spot would then
+// Moving as few as possible would leave no gaps, and repeated insertions at one spot would then
 // move more siblings each time. So the window doubles until it's roomy, or until that stops paying.
 // Neither depends on how many siblings lie further off, or on how far apart those are.
-pub fn window_around(numbers: [Int], at: Size, count: Size, limit: Limit) -> Window {
-  require at <= numbers.size, 1 <= count < limit - numbers.size
+pub fn window_around<T>(
+  siblings: [T],
+  number_of: pure fn(T) -> Int,
+  at: Size,
+  count: Size,
+  limit: Limit,
+) -> Window {
+  spec numbers = siblings.map(sibling => number_of(sibling))
+
+  require at <= siblings.size, 1 <= count < limit - siblings.size
   proved require ascends_between(numbers, 0, limit)
-  claim result.start <= at <= result.end <= numbers.size
+  claim result.start <= at <= result.end <= siblings.size
   claim result.low == (numbers.get(result.start - 1) else 0)
   claim result.high == (numbers.get(result.end) else limit)
   claim result.end - result.start + count < result.high - result.low
 
   var reach = 1
-  while reach < numbers.size {
-    decreases numbers.size - reach
+  while reach < siblings.size {
+    decreases siblings.size - reach
 
-    window = window_within(numbers, at, reach, limit)
-    doubled = window_within(numbers, at, 2 * reach, limit)
+    window = window_within(siblings, number_of, at, reach, limit)
+    doubled = window_within(siblings, number_of, at, 2 * reach, limit)
     spare = window.spare(count)
-
-    // A larger window has to be roomier, so that the smaller ones inside it take a while to fill.
-    // A run needs no gaps of its own, or a long one that's a number short would move far too many.
-    size = window.end - window.start
-    is_roomy = spare / (size + 2) >= size
-    if spare >= 0 and (is_roomy or doubled.spare(count) <= worthwhile_gain * spare) {
+    if spare >= 0 and (window.is_roomy(count) or doubled.spare(count) <= worthwhile_gain * spare) {
       return window
     }
 
     reach *= 2
   }
 
-  Window { start: 0, end: numbers.size, low: 0, high: limit }
+  Window { start: 0, end: siblings.size, low: 0, high: limit }
 }
 
 // Doubling a window has to multiply its spare numbers by more than this. Among evenly spaced
@@ -115,10 +118,18 @@ pub fn window_around(numbers: [Int], at: Size, count: Size, limit: Limit) -> Win
 const worthwhile_gain = 5
 
 // Returns the window of up to reach siblings on each side of a position.
-fn window_within(numbers: [Int], at: Size, reach: Int, limit: Limit) -> Window {
-  require at <= numbers.size, 1 <= reach <= 2 * numbers.size
+fn window_within<T>(
+  siblings: [T],
+  number_of: pure fn(T) -> Int,
+  at: Size,
+  reach: Int,
+  limit: Limit,
+) -> Window {
+  require at <= siblings.size, 1 <= reach <= 2 * siblings.size
 
   start = max(at - reach, 0)
-  end = min(at + reach, numbers.size)
-  Window { start, end, low: numbers.get(start - 1) else 0, high: numbers.get(end) else limit }
+  end = min(at + reach, siblings.size)
+  low = if start > 0 { number_of(siblings[start - 1]) } else { 0 }
+  high = if end < siblings.size { number_of(siblings[end]) } else { limit }
+  Window { start, end, low, high }
 }

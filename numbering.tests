@@ -1,5 +1,14 @@
 const series_limit = 1 << 20
 
+fn pick_run(low: Int, high: Int, count: Size, limit: Limit) -> List<Int>? {
+  gap = Gap { low, high, limit }
+  if gap.has_room_for(count) {
+    List.filled_by(count, index => gap.pick(index, count))
+  } else {
+    none
+  }
+}
+
 test "a run is spread between its neighbors, or over all the numbers if it has none" {
   expect pick_run(100, 200, 3, series_limit) is some(even) and even == [125, 150, 175]
   expect pick_run(10, 20, 3, series_limit) is some(uneven) and uneven == [12, 15, 17]
@@ -25,6 +34,6 @@ test "a run needs a free number for each item" {
 
 test "a run that's one number short moves two siblings out of 1,000" {
   numbers = spread(0, series_limit, 1000)
-  window = window_around(numbers, 500, numbers[500] - numbers[499], series_limit)
+  window = window_around(numbers, number => number, 500, numbers[500] - numbers[499], series_limit)
   expect window == Window { start: 499, end: 501, low: numbers[498], high: numbers[501] }
 }

@@ -41,18 +41,12 @@ pub fn place_run(parent: Key?, children: [Key], at: Int, run: [RunItem]) -> Plan
 
   claim if succeeds { result.places(parent, children, at, run) }
   claim if fails problem {
-    problem.is_true_of_siblings(parent, children)
+    problem.is_true_of_position(parent, children, at)
       or problem.is_true_of_count(parent, size_after)
       or problem.is_true_of_run(parent, children, run)
-      or (problem is :no_such_position(position)
-        and position == at
-        and not 0 <= at <= children.size)
   }
 
-  family = Family.of(parent)
-  _ = family.numbers_of(children)
-  if not 0 <= at <= children.size { fail :no_such_position(at) }
-
+  family = Family.checked(parent, children, at)
   leaving = existing_keys(family, children, run)
   before = children[..at].filter(key => not leaving.has(key))
   staying = before + children[at..].filter(key => not leaving.has(key))
