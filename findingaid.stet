@@ -14,7 +14,7 @@ import codec
 import u128 { U128 }
 import ./numbering { Gap, Window }
 
-part nesting, family, insertion, renumbering, placing, storage
+part nesting, family, insertion, moves, renumbering, runs, placing, plan, ranges, storage
 
 // A component's depth is the size of its place, and its number is from 1 to max_number.
 pub table Level | depth: Int | max_number: Int {

@@ -2,10 +2,8 @@
 
 part of findingaid
 
-pub data Move { from: Key, to: Key }
-
-// New keys for a run of siblings. moves[0] is for the sibling at position start, and so on, and a
-// sibling may happen to keep its key.
+// New keys for some adjacent siblings. moves[0] is for the sibling at position start, and so on,
+// and a sibling may happen to keep its key.
 pub type Renumbering {
   pub readonly start: Size,
   pub readonly moves: List<Move>,
@@ -40,52 +38,6 @@ pub fn Renumbering.new_key(self, key: Key) -> Key fails Problem {
 
   move = move_over(@moves, key) else fail :unlisted_sibling(key)
   move.carry(key)
-}
-
-// Returns the move of the component that key belongs to.
-internal fn move_over(moves: [Move], key: Key) -> Move? {
-  proved require are_in_order(moves)
-  claim if result is some(move) { moves.has(move) and move.from.range().has(key) }
-  claim every move in moves {
-    if move.from.range().has(key) { result == move }
-  }
-
-  prove every i, move in moves {
-    every j in 0..i { moves[j].from.range().last < move.from }
-  }
-
-  index = moves.partition_point(move => move.from <= key)
-  move = try moves.get(index - 1)
-  if move.from.range().has(key) { move } else { none }
-}
-
-fn Move.carry(self, key: Key) -> Key {
-  proved require @from.level() == @to.level(), @from.range().has(key)
-  claim is_carried(key, self, result)
-
-  // What's left of key without from is its numbers below that level, where to has zeros.
-  Key {
-    bits: U128 {
-      high: @to.bits.high + (key.bits.high - @from.bits.high),
-      low: @to.bits.low + (key.bits.low - @from.bits.low),
-    },
-  }
-}
-
-// Whether these move components of one level, and are sorted by their old keys with none twice.
-pub spec fn are_in_order(moves: [Move]) -> Bool {
-  every i, move in moves {
-    every j in 0..i {
-      moves[j].from.level() == move.from.level() and moves[j].from < move.from
-    }
-  }
-}
-
-// Whether after is at the same spot in the component's new range as before was in its old one.
-pub spec fn is_carried(before: Key, move: Move, after: Key) -> Bool {
-  after.bits.value() - move.to.bits.value() == before.bits.value() - move.from.bits.value()
-    and after.level() == before.level()
-    and move.to.range().has(after)
 }
 
 spec fn Renumbering.spans(self, key: Key) -> Bool {
