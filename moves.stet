@@ -12,13 +12,24 @@ internal fn move_over(moves: [Move], key: Key) -> Move? {
     if move.from.range().has(key) { result == move }
   }
 
-  prove every i, move in moves {
-    every j in 0..i { moves[j].from.range().last < move.from }
+  item_over(moves, move => move.from, key)
+}
+
+// Returns the item whose component is key, or has key inside it.
+fn item_over<T: Plain + Equal>(items: [T], component_of: pure fn(T) -> Key, key: Key) -> T? {
+  proved require ascend_at_one_level(items.map(item => component_of(item)))
+  claim if result is some(item) { items.has(item) and component_of(item).range().has(key) }
+  claim every item in items {
+    if component_of(item).range().has(key) { result == item }
   }
 
-  index = moves.partition_point(move => move.from <= key)
-  move = try moves.get(index - 1)
-  if move.from.range().has(key) { move } else { none }
+  prove every i, item in items {
+    every j in 0..i { component_of(items[j]).range().last < component_of(item) }
+  }
+
+  index = items.partition_point(item => component_of(item) <= key)
+  item = try items.get(index - 1)
+  if component_of(item).range().has(key) { item } else { none }
 }
 
 fn Move.carry(self, key: Key) -> Key {
@@ -40,6 +51,12 @@ pub spec fn are_in_order(moves: [Move]) -> Bool {
     every j in 0..i {
       moves[j].from.level() == move.from.level() and moves[j].from < move.from
     }
+  }
+}
+
+spec fn ascend_at_one_level(keys: [Key]) -> Bool {
+  every i, key in keys {
+    every j in 0..i { keys[j].level() == key.level() and keys[j] < key }
   }
 }
 

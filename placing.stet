@@ -35,44 +35,44 @@ pub fn place_run(parent: Key?, children: [Key], at: Int, run: [RunItem]) -> Plan
   }
 
   (keys, renumbering) = family.find_room(staying, before.size, run.size)
-  Plan { keys, moved: moves_of(run, keys), landings: landings_of(run, keys), renumbering }
+  Plan.of(run, keys, renumbering)
 }
 
 fn is_run_of(run: [RunItem], keys: [Key]) -> Bool { run == keys.map(key => RunItem.existing(key)) }
 
-fn moves_of(run: [RunItem], keys: [Key]) -> List<Move> {
+// Returns the plan that gives each item the key at its position.
+fn Plan.of(run: [RunItem], take keys: List<Key>, take renumbering: Renumbering?) -> Plan {
   require run.size == keys.size
-  proved require has_no_repeats(run)
-  claim are_moves_of(result, run, keys)
-  claim every i, move in result {
-    every j in 0..i { result[j].from < move.from }
+  proved require has_no_repeats(run), ascend_at_one_level(keys)
+  proved require every i, item in run {
+    if item is :existing(from) { from.level() == keys[i].level() }
   }
 
-  var moves = List<Move>()
+  proved require if renumbering is some(needed) {
+    every key in keys { needed.spans(key) }
+  }
+
+  claim result.keys == old keys and result.renumbering == old renumbering
+  claim are_moves_of(result.moved, run, result.keys)
+
+  var moved = List<Move>()
   for index, item in run {
-    invariant are_moves_of(moves, run[..index], keys)
-    invariant every i, move in moves {
-      every j in 0..i { moves[j].from != move.from }
+    invariant are_moves_of(moved, run[..index], keys)
+    invariant every move in moved {
+      every i in index..keys.size { move.to < keys[i] }
     }
 
-    if item is :existing(from) { moves.push(Move { from, to: keys[index] }) }
+    invariant every i, move in moved {
+      every j in 0..i { moved[j].from != move.from and moved[j].to < move.to }
+    }
+
+    if item is :existing(from) { moved.push(Move { from, to: keys[index] }) }
   }
 
-  moves.sort_by(move => move.from)
-  moves
-}
-
-fn landings_of(run: [RunItem], keys: [Key]) -> List<Key> {
-  require run.size == keys.size
-  proved require ascend_at_one_level(keys)
-  claim are_landings_of(result, run, keys) and ascend_at_one_level(result)
-
-  var landings = List<Key>()
-  for index, item in run {
-    if item is :existing(_) { landings.push(keys[index]) }
-  }
-
-  landings
+  // The moves are still in the run's order, which is that of their new keys.
+  landings: List<Key> = if renumbering is none { moved.map(move => move.to) } else { [] }
+  moved.sort_by(move => move.from)
+  Plan { keys, moved, landings, renumbering }
 }
 
 // Whether this puts the run at position at, and leaves the staying children in order around it.
@@ -82,15 +82,13 @@ pub spec fn Plan.places(self, parent: Key?, children: [Key], at: Int, run: [RunI
   staying = staying_of(children, run)
   position = staying_of(children[..at], run).size
   is_in_place = @moved.is_empty()
-    and @landings.is_empty()
     and @renumbering is none
     and every i, item in run { item == :existing(@keys[i]) }
 
   are_children(parent, children)
     and is_run_for(parent, children, run)
     and are_children(parent, @keys)
-    and (is_in_place
-      or (are_moves_of(@moved, run, @keys) and are_landings_of(@landings, run, @keys)))
+    and (is_in_place or are_moves_of(@moved, run, @keys))
     and (@renumbering is none or run.size > 0)
     and every key in @keys { has_room(parent, staying, position, key, @renumbering) }
 }
@@ -107,15 +105,6 @@ spec fn are_moves_of(moves: [Move], run: [RunItem], keys: [Key]) -> Bool {
     })
     and (every move in moves {
       any i, item in run { item == :existing(move.from) and move.to == keys[i] }
-    })
-}
-
-// Whether these are the keys at the positions of the existing items, and no others.
-spec fn are_landings_of(landings: [Key], run: [RunItem], keys: [Key]) -> Bool {
-  run.size <= keys.size
-    and (every i, item in run { item == :new or landings.has(keys[i]) })
-    and (every key in landings {
-      any i, item in run { item != :new and key == keys[i] }
     })
 }
 

@@ -7,7 +7,7 @@ import codec
 import u128 { U128 }
 import ./findingaid {
   Key, Level, pack, Move, Range, Renumbering, between, first_keys, insert, is_carried, max_children,
-  move_over, Plan, RunItem, place_run, staying_of, has_room, are_children, is_under,
+  move_over, Plan, RunItem, place_run, staying_of, has_room, are_children,
 }
 
 // Finding-aid order: a component comes before its contents, and siblings go by their numbers.
@@ -167,6 +167,12 @@ proof fn a_range_holds_its_descendants_parents(ancestor: Key, key: Key, parent: 
   require ancestor.range().has(key), key != ancestor, key.parent() == parent
 
   claim ancestor.range().has(parent)
+}
+
+proof fn a_range_holds_its_descendants_children(ancestor: Key, key: Key, parent: Key) {
+  require key.parent() == parent
+
+  claim if ancestor.range().has(parent) { ancestor.range().has(key) }
 }
 
 proof fn carrying_keeps_the_parent(
@@ -382,8 +388,9 @@ proof fn carrying_keeps_the_numbers_below(move: Move, key: Key, new_key: Key) {
   claim new_key.place() == move.to.place() + key.place()[move.from.level().depth..]
 }
 
-// Outside the run, a plan is just its renumbering.
-proof fn the_rest_is_only_renumbered(
+// Outside the run, a plan is its renumbering. If it has none, it refuses a key where a moved
+// component lands, and leaves any other alone.
+proof fn the_rest_is_renumbered_or_refused(
   plan: Plan,
   parent: Key?,
   children: [Key],
@@ -393,7 +400,20 @@ proof fn the_rest_is_only_renumbered(
 ) {
   require plan.places(parent, children, at, run), not is_in_run(run, key)
 
-  claim move_over(plan.moved, key) is none
+  claim every move in plan.moved { not move.from.range().has(key) }
+  claim if plan.renumbering is some(renumbering) {
+    if renumbering.new_key(key) returns new_key {
+      plan.new_key(key) == new_key
+    } else {
+      plan.new_key(key) fails
+    }
+  } else if plan.moved.any(move => move.to.range().has(key)) {
+    plan.new_key(key) fails
+  } else {
+    plan.new_key(key) == key
+  }
+
+  prove move_over(plan.moved, key) is none
 }
 
 pub proof fn a_plan_keeps_the_rest_in_order(
@@ -411,8 +431,8 @@ pub proof fn a_plan_keeps_the_rest_in_order(
     (new_a < new_b) == (a < b)
   }
 
-  the_rest_is_only_renumbered(plan, parent, children, at, run, a)
-  the_rest_is_only_renumbered(plan, parent, children, at, run, b)
+  the_rest_is_renumbered_or_refused(plan, parent, children, at, run, a)
+  the_rest_is_renumbered_or_refused(plan, parent, children, at, run, b)
   if plan.renumbering is some(renumbering) { renumbering_keeps_the_order(renumbering, a, b) }
 }
 
@@ -430,7 +450,7 @@ pub proof fn a_plan_leaves_other_parents_alone(
 
   claim plan.new_key(key) == key and not plan.rewrites(key)
 
-  the_rest_is_only_renumbered(plan, parent, children, at, run, key)
+  the_rest_is_renumbered_or_refused(plan, parent, children, at, run, key)
   if plan.renumbering is some(renumbering) {
     prove renumbering.makes_room(
       parent,
@@ -439,6 +459,9 @@ pub proof fn a_plan_leaves_other_parents_alone(
       plan.keys[0],
     )
     prove not renumbering.range().has(key)
+  } else {
+    prove every move in plan.moved { plan.keys.has(move.to) and move.to.parent() == parent }
+    prove every move in plan.moved { not move.to.range().has(key) }
   }
 }
 
@@ -469,7 +492,7 @@ pub proof fn a_run_lands_at_its_position(
     position = staying_of(children[..at], run).size
     staying_index = staying_of(children[..index], run).size
     a_staying_child_keeps_its_side(children, at, run, index)
-    the_rest_is_only_renumbered(plan, parent, children, at, run, key)
+    the_rest_is_renumbered_or_refused(plan, parent, children, at, run, key)
     prove has_room(parent, staying, position, placed, plan.renumbering)
     if plan.renumbering is some(renumbering) {
       lands_on_its_side(renumbering, parent, staying, position, placed, staying_index, key)
@@ -505,11 +528,11 @@ proof fn nothing_lands_on_a_staying_child(
   require plan.places(parent, children, at, run), plan.renumbering is none
   require staying_of(children, run).has(child), child.parent() == parent, child.range().has(key)
 
-  claim not is_under(plan.landings, key)
+  claim every move in plan.moved { not move.to.range().has(key) }
 
-  landing = plan.landings.first_where(landing => landing.range().has(key)) else return
-  prove plan.keys.has(landing)
-  prove landing.parent() == parent and landing != child
+  move = plan.moved.first_where(move => move.to.range().has(key)) else return
+  prove plan.keys.has(move.to)
+  prove move.to.parent() == parent and move.to != child
 }
 
 proof fn is_ahead_if_its_child_is(parent: Key?, children: [Key], at: Int, index: Int, key: Key) {
@@ -622,7 +645,7 @@ pub proof fn a_plan_refuses_just_the_strays_in_its_way(
   claim if is_in_the_way { plan.new_key(stray) fails } else { plan.new_key(stray) == stray }
   claim plan.ranges().any(range => range.has(stray)) == is_in_the_way
 
-  the_rest_is_only_renumbered(plan, parent, children, at, run, stray)
+  the_rest_is_renumbered_or_refused(plan, parent, children, at, run, stray)
   if plan.renumbering is some(renumbering) {
     staying = staying_of(children, run)
     position = staying_of(children[..at], run).size
@@ -633,7 +656,7 @@ pub proof fn a_plan_refuses_just_the_strays_in_its_way(
       if key.range().has(stray) { renumbering.range().has(stray) }
     }
   } else {
-    prove is_in_the_way == is_under(plan.landings, stray)
+    prove is_in_the_way == any move in plan.moved { move.to.range().has(stray) }
   }
 
   prove plan.rewrites(stray) == is_in_the_way
@@ -687,10 +710,20 @@ pub proof fn only_the_runs_items_change_parent(
       plan.new_key(outer),
     )
   } else {
-    the_rest_is_only_renumbered(plan, parent, children, at, run, key)
+    the_rest_is_renumbered_or_refused(plan, parent, children, at, run, key)
     if plan.renumbering is some(renumbering) { renumbering_keeps_each_parent(renumbering, key) }
     outer = key.parent() else return
-    the_rest_is_only_renumbered(plan, parent, children, at, run, outer)
+    prove every move in plan.moved {
+      if move.to.range().has(outer) { move.to.range().has(key) }
+    } by {
+      a_range_holds_its_descendants_children(move.to, key, outer)
+    }
+
+    prove every item in run { not holds(item, outer) } by {
+      if item is :existing(from) { a_range_holds_its_descendants_children(from, key, outer) }
+    }
+
+    the_rest_is_renumbered_or_refused(plan, parent, children, at, run, outer)
   }
 }
 
@@ -729,7 +762,8 @@ pub proof fn each_listed_move_is_what_a_plan_does(
     )
     prove renumbering.moves.has(move) and staying.has(move.from) and move.to.parent() == parent
     prove move.from.parent() == parent and not run.has(:existing(move.from))
-    the_rest_is_only_renumbered(plan, parent, children, at, run, move.from)
+    the_rest_is_renumbered_or_refused(plan, parent, children, at, run, move.from)
+    prove is_carried(move.from, move, renumbering.new_key(move.from))
   }
 
   prove is_carried(move.from, move, plan.new_key(move.from))
