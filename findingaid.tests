@@ -1,3 +1,6 @@
+import ./tests/helpers { each_parent, expect_even_gaps }
+import ./tests/samples { box, parent_at, parent_places }
+
 test "a place is packed with its collection in the highest bits" {
   expect pack([7]).bits == U128 { high: 0x000007_00000_00000, low: 0 }
   expect pack([7, 2, 1, 14, 3]).bits == U128 { high: 0x000007_00002_00001, low: 0xe_0000_0003 }
@@ -57,8 +60,6 @@ test "a range holds a component and its descendants, and nothing else" {
   }
 }
 
-fn box(number: Int) -> Key { pack([7, 2, 1, number]) }
-
 test "a box that's found later goes halfway between its neighbors" {
   expect between(pack([7, 2, 1]), box(10), box(20)) == box(15)
   expect between(pack([7, 2, 1]), box(10), box(12)) == box(11)
@@ -82,14 +83,9 @@ test "there's no room between consecutive numbers, or beyond the first and the l
 }
 
 test "a key at either end goes a stride from its neighbor, or halfway to the end if that's nearer" {
-  (above, stride, limit) = each(
-    (List<Int>(), 256, 0x100_0000),
-    ([7], 256, 0x10_0000),
-    ([7, 2], 256, 0x10_0000),
-    ([7, 2, 1], 65_536, 0x1_0000_0000),
-    ([7, 2, 1, 14], 65_536, 0x1_0000_0000),
-  )
-
+  above = each(parent_places)
+  stride = [256, 256, 256, 65_536, 65_536][above.size]
+  limit = [0x100_0000, 0x10_0000, 0x10_0000, 0x1_0000_0000, 0x1_0000_0000][above.size]
   (room, step) = each((500_000, stride), (2 * stride, stride), (2 * stride - 1, stride - 1), (7, 3))
   first = pack(above + [room])
   last = pack(above + [limit - room])
@@ -101,7 +97,7 @@ test "a key at either end goes a stride from its neighbor, or halfway to the end
 }
 
 test "2,000 siblings can be added at each end before the room runs out" {
-  parent = each(none, some(pack([7])), some(pack([7, 2])), some(pack([7, 2, 1])), some(box(1)))
+  parent = each_parent()
   var first = between(parent, none, none), last = first
   for _ in 0..2000 {
     first = between(parent, none, first)
@@ -134,17 +130,13 @@ test "numbers that don't divide evenly are shared among the gaps" {
 }
 
 test "the gaps around first keys differ by at most one" {
-  (parent, count, step) = each(
-    (none, 21, 762_600),
-    (some(pack([7])), 10_000, 104),
-    (some(pack([7, 2])), 1000, 1047),
-    (some(pack([7, 2, 1])), 5000, 858_821),
-    (some(box(1)), 300, 14_268_994),
-  )
-
-  keys = first_keys(parent, count)
+  above = each(parent_places)
+  (count, step) =
+    [(21, 762_600), (10_000, 104), (1000, 1047), (5000, 858_821), (300, 14_268_994)][above.size]
+  keys = first_keys(parent_at(above), count)
   edges = [0] + keys.map(key => key.number()) + [keys[0].level().max_number + 1]
-  for index in 0..=count { expect step <= edges[index + 1] - edges[index] <= step + 1 }
+  expect keys.size == count and edges[1] == step
+  expect_even_gaps(edges, at_least: step)
 }
 
 test "first keys are refused where they can't fit" {
@@ -222,7 +214,7 @@ test "a renumbering spreads its siblings evenly between the two that stay" (
   size: RunSize,
   pick: u8,
 ) {
-  above = each(List<Int>(), [7], [7, 2], [7, 2, 1], [7, 2, 1, 14])
+  above = each(parent_places)
   limit = Level.all[above.size].max_number + 1
 
   // A run of consecutive numbers is at the front, at the back, or between two other siblings.
@@ -243,8 +235,7 @@ test "a renumbering spreads its siblings evenly between the two that stay" (
   expect renumbering.range().last == pack(above + [high - 1]).range().last
 
   edges = ([low, key.number(), high] + renumbering.moves.map(move => move.to.number())).sorted()
-  gaps = List.filled_by(edges.size - 1, index => edges[index + 1] - edges[index]).sorted()
-  expect gaps[0] >= 2 and gaps[gaps.size - 1] - gaps[0] <= 1
+  expect_even_gaps(edges, at_least: 2)
 }
 
 test "an insertion needs the parent's children in order, and a position among them" {

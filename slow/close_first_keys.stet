@@ -1,22 +1,13 @@
 // Checks the README's averages for insertions among first keys that are close together. It's too
 // slow for test/, so build it with `stet build` and run it by hand.
-import findingaid { first_keys, insert, pack }
+import findingaid { first_keys, pack }
+import /tests/samples { add_sibling }
 
 // Returns how many siblings were moved, for each insertion at the middle.
 fn average_moves(size: Size, insertions: Size) -> Int {
   collection = pack([7])
   var series = first_keys(collection, size), moved = 0
-  for _ in 0..insertions {
-    match insert(collection, series, size / 2) {
-      :fits(key) => series.insert(size / 2, key)
-      :needs_renumbering(key, renumbering) => {
-        for index, move in renumbering.moves { series[renumbering.start + index] = move.to }
-        series.insert(size / 2, key)
-        moved += renumbering.moves.size
-      }
-    }
-  }
-
+  for _ in 0..insertions { moved += add_sibling(collection, edit series, size / 2).size }
   moved / insertions
 }
 

@@ -1,6 +1,7 @@
 // Tries the package on large finding aids, and prints how long each job took.
 import findingaid { Key, RunItem, between, first_keys, insert, pack, place_run }
 import random
+import /tests/samples { add_sibling, full_tree, new_items, spaced_boxes }
 
 data Wrong { what: Text }
 
@@ -12,51 +13,20 @@ fn ensure(holds: Bool, what: Str) {
   if not holds { fail Wrong { what } }
 }
 
-// Adds a sibling, and returns how many of the others were renumbered.
-fn add(parent: Key?, edit siblings: List<Key>, at: Int) -> Int {
-  match insert(parent, siblings, at) {
-    :fits(key) => {
-      siblings.insert(at, key)
-      0
-    }
-    :needs_renumbering(key, renumbering) => {
-      for index, move in renumbering.moves { siblings[renumbering.start + index] = move.to }
-      siblings.insert(at, key)
-      renumbering.moves.size
-    }
-  }
-}
-
-fn add_descendants(parent: Key?, edit keys: List<Key>) {
-  // allow(may-not-terminate): Each call is a level deeper, and folders are the last.
-  for key in first_keys(parent, 16) {
-    keys.push(key)
-    if key.level() != :folder { add_descendants(key, edit keys) }
-  }
-}
-
 fn sort_a_million() {
-  var in_order = List<Key>()
-  add_descendants(none, edit in_order)
+  in_order = full_tree(16)
   var keys = copy in_order, rng = random.new(1)
   rng.shuffle(edit keys)
+  rows = keys.map(key => key.columns())
 
   started = Clock.monotonic()
   keys.sort()
-  Console.print("sorted {keys.size} keys in {Clock.monotonic() - started}")
+  sorted = Clock.monotonic()
+  read_back = rows.sorted().filter_map(((first, second)) => Key.from_columns(first, second))
+  Console.print("sorted and read {rows.size} pairs of columns in {Clock.monotonic() - sorted}")
+  Console.print("sorted {keys.size} keys in {sorted - started}")
   ensure(keys == in_order, "the keys sorted out of order")
-}
-
-fn sort_a_million_by_columns() {
-  var in_order = List<Key>()
-  add_descendants(none, edit in_order)
-  var rows = in_order.map(key => key.columns()), rng = random.new(1)
-  rng.shuffle(edit rows)
-
-  started = Clock.monotonic()
-  keys = rows.sorted().filter_map(((first, second)) => Key.from_columns(first, second))
-  Console.print("sorted and read {rows.size} pairs of columns in {Clock.monotonic() - started}")
-  ensure(keys == in_order, "the columns sorted out of order, or didn't read back")
+  ensure(read_back == in_order, "the columns sorted out of order, or didn't read back")
 }
 
 // The most siblings that 100 insertions may move on average, which is just over what they do. The
@@ -83,7 +53,7 @@ fn insert_repeatedly(parent: Key?, spot: Spot, moved_per_100: Int) {
       :anywhere => rng.below(size + 1)
     }
 
-    moved += add(parent, edit siblings, at)
+    moved += add_sibling(parent, edit siblings, at).size
   }
 
   job = "{count} insertions at the {siblings[0].level().name} level ({spot.name})"
@@ -106,7 +76,7 @@ fn half_fill_a_collection() {
 fn crowd_a_collection() {
   collection = pack([7])
   var series = first_keys(collection, 600_000), moved = 0
-  for _ in 0..20 { moved += add(collection, edit series, 300_000) }
+  for _ in 0..20 { moved += add_sibling(collection, edit series, 300_000).size }
   Console.print("20 insertions among 600000 series moved {moved} siblings")
   ensure(moved <= 300, "insertions in a crowded collection moved too many siblings")
 }
@@ -116,7 +86,7 @@ fn fill_a_collection() {
   collection = pack([7])
   var series = first_keys(collection, 0xf_fffe)
   started = Clock.monotonic()
-  moved = add(collection, edit series, 0)
+  moved = add_sibling(collection, edit series, 0).size
   Console.print("renumbered {moved} series in {Clock.monotonic() - started}")
   ensure(series == first_keys(collection, 0xf_ffff), "the last free number wasn't used")
 
@@ -170,7 +140,7 @@ fn place_repeatedly(size: Size, runs: Size, run_size: Size, most_moved: Int) {
   var series = first_keys(collection, size), moved = 0
   for _ in 0..runs {
     at = series.size / 2
-    plan = place_run(collection, series, at, List.filled(run_size, RunItem.new))
+    plan = place_run(collection, series, at, new_items(run_size))
     kept = series.map(key => plan.new_key(key))
     series = kept[..at] + plan.keys + kept[at..]
     moved += plan.moves().size
@@ -185,16 +155,16 @@ fn place_repeatedly(size: Size, runs: Size, run_size: Size, most_moved: Int) {
 // These numbers are far closer together than first keys would be.
 fn insert_among_tens() {
   subseries = pack([7, 2, 1])
-  var boxes = List.filled_by(100_000, index => pack([7, 2, 1, 10 * (index + 1)])), moved = 0
-  for _ in 0..1000 { moved += add(subseries, edit boxes, 50_000) }
+  var boxes = spaced_boxes(100_000, 10), moved = 0
+  for _ in 0..1000 { moved += add_sibling(subseries, edit boxes, 50_000).size }
   Console.print("1000 insertions among 100000 boxes numbered in tens moved {moved} siblings")
   ensure(moved <= 60_000, "insertions among boxes numbered in tens moved too many siblings")
 }
 
 fn place_among_appended_collections() {
   var collections = List<Key>()
-  for size in 0..5000 { _ = add(none, edit collections, size) }
-  moved = place_run(none, collections, 2500, List.filled(20_000, RunItem.new)).moves().size
+  for size in 0..5000 { _ = add_sibling(none, edit collections, size) }
+  moved = place_run(none, collections, 2500, new_items(20_000)).moves().size
   Console.print("a run of 20000 among 5000 appended collections moved {moved} siblings")
   ensure(moved <= 1000, "a run among appended collections moved too many siblings")
 }
@@ -214,7 +184,6 @@ fn move_the_last_to_the_front_repeatedly() {
 
 fn main() {
   sort_a_million()
-  sort_a_million_by_columns()
   for spot in Spot.all {
     insert_repeatedly(none, spot, spot.collections_moved)
     insert_repeatedly(pack([7]), spot, spot.series_moved)

@@ -1,4 +1,5 @@
-import findingaid { Key, first_keys, pack }
+import findingaid { Key, pack }
+import ./samples { full_tree }
 
 const least = Int.min_value()
 const greatest = Int.max_value()
@@ -63,12 +64,7 @@ test "the numbers run from the least to the greatest, and pass 0 at the middle o
 
 // Evenly spaced keys have their top bits both set and clear, where a plain cast would sort wrongly.
 test "the columns sort a finding aid, and find what's in a range" {
-  var level = first_keys(none, 3), keys = copy level
-  for _ in 0..4 {
-    level = level.flat_map(parent => first_keys(parent, 3))
-    keys += level
-  }
-
+  keys = full_tree(3).reversed()
   expect keys.sorted_by(key => key.columns()) == keys.sorted_by(key => key.place())
   for outer in keys {
     (low, high) = (outer.range().first.columns(), outer.range().last.columns())
@@ -99,21 +95,11 @@ fn read_through_floats(key: Key) -> Key? {
   Key.from_columns(try F64(first).to_int(), try F64(second).to_int())
 }
 
-fn ten_to_a_parent() -> List<Key> {
-  var keys = first_keys(none, 10), parents = keys
-  for _ in 1..5 {
-    parents = parents.flat_map(parent => first_keys(parent, 10))
-    keys += parents
-  }
-
-  keys
-}
-
 // The README gives this example and these figures.
 test "columns that pass through floats nearly always read as another key, with no refusal" {
   expect read_through_floats(pack([7, 2, 1])) == pack([7, 2])
 
-  keys = ten_to_a_parent()
+  keys = full_tree(10)
   expect keys.size == 111_110 and keys.all(key => read_through_floats(key) is not none)
   expect keys.count(key => read_through_floats(key) == key) == 110
 }

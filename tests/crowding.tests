@@ -1,25 +1,9 @@
 // Limits how many siblings a renumbering moves, since a catalog has to rewrite all that's in them.
-import findingaid { Key, Level, Move, RunItem, insert, pack, place_run }
+import findingaid { Key, Level, Move, RunItem, pack, place_run }
+import ./samples { add_sibling, box, new_items, parent_at, parent_places, spaced_boxes }
 
-fn box(number: Int) -> Key { pack([7, 2, 1, number]) }
-
-fn spaced_boxes(count: Size, step: Int) -> List<Key> {
-  List.filled_by(count, index => box((index + 1) * step))
-}
-
-// Adds a box, and returns the moves that made room for it.
 fn add_box(edit boxes: List<Key>, at: Int) -> List<Move> {
-  match insert(pack([7, 2, 1]), boxes, at) {
-    :fits(key) => {
-      boxes.insert(at, key)
-      []
-    }
-    :needs_renumbering(key, renumbering) => {
-      for index, move in renumbering.moves { boxes[renumbering.start + index] = move.to }
-      boxes.insert(at, key)
-      renumbering.moves
-    }
-  }
+  add_sibling(pack([7, 2, 1]), edit boxes, at)
 }
 
 test "six insertions among 100,000 boxes numbered in tens move only nearby ones" {
@@ -29,7 +13,7 @@ test "six insertions among 100,000 boxes numbered in tens move only nearby ones"
 }
 
 test "a run of 30 among 100,000 boxes numbered in tens moves only nearby ones" {
-  plan = place_run(pack([7, 2, 1]), spaced_boxes(100_000, 10), 50_000, List.filled(30, RunItem.new))
+  plan = place_run(pack([7, 2, 1]), spaced_boxes(100_000, 10), 50_000, new_items(30))
   expect plan.moves().size <= 200
 }
 
@@ -45,7 +29,6 @@ test "an insertion succeeds where no nearby number is free" {
   expect boxes.is_sorted() and Set.of(boxes).size == 501
 }
 
-const parents: List<List<Int>> = [[], [7], [7, 2], [7, 2, 1], [7, 2, 1, 14]]
 const parent_size = 1000
 
 type Spacing = Int where 2 <= it <= 1000
@@ -67,8 +50,8 @@ test "among evenly spaced siblings, at most 50 move for each component placed at
   position: u16,
   placings: Placings,
 ) {
-  above = parents[depth % 5]
-  parent = pack(above + [1]).parent()
+  above = parent_places[depth % 5]
+  parent = parent_at(above)
   elsewhere = above.map(number => number + 1)
   var children = evenly_spaced(Level.all[above.size], spacing).map(n => pack(above + [n]))
 

@@ -14,13 +14,19 @@ fn parent_line(lines: [Line], index: Int, depth: Int) -> Int? {
   lines[..index].find_last_where(line => line.depth < depth)
 }
 
-// Adds a line at this index, and returns whether that took a renumbering.
-fn add_line(edit lines: List<Line>, index: Int, depth: Int) -> Bool {
+// Returns the parent of a line that's put at this index, its children, and the position among them.
+fn family_at(lines: [Line], index: Int, depth: Int) -> (Key?, List<Key>, Int) {
   parent = parent_line(lines, index, depth)
   (start, end) = if parent is some(at) { (at, end_of_contents(lines, at)) } else { (0, lines.size) }
-  siblings = lines[start..end].filter(line => line.depth == depth).map(line => line.key)
+  children = lines[start..end].filter(line => line.depth == depth).map(line => line.key)
   position = lines[start..index].count(line => line.depth == depth)
-  match insert(parent.map(at => lines[at].key), siblings, position) {
+  (parent.map(at => lines[at].key), children, position)
+}
+
+// Adds a line at this index, and returns whether that took a renumbering.
+fn add_line(edit lines: List<Line>, index: Int, depth: Int) -> Bool {
+  (parent, siblings, position) = family_at(lines, index, depth)
+  match insert(parent, siblings, position) {
     :fits(key) => {
       lines.insert(index, Line { depth, key })
       false
@@ -36,12 +42,9 @@ fn add_line(edit lines: List<Line>, index: Int, depth: Int) -> Bool {
 // Puts a run just above the line at index, as cutting and pasting would. An item is the index of a
 // line at this depth, or none for a new one. It returns whether that took a renumbering.
 fn place_lines(edit lines: List<Line>, index: Int, depth: Int, items: [Int?]) -> Bool {
-  parent = parent_line(lines, index, depth)
-  (start, end) = if parent is some(at) { (at, end_of_contents(lines, at)) } else { (0, lines.size) }
-  children = lines[start..end].filter(line => line.depth == depth).map(line => line.key)
-  position = lines[start..index].count(line => line.depth == depth)
+  (parent, children, position) = family_at(lines, index, depth)
   run = items.map(item => if item is some(at) { RunItem.existing(lines[at].key) } else { :new })
-  plan = place_run(parent.map(at => lines[at].key), children, position, run)
+  plan = place_run(parent, children, position, run)
   expect_the_ranges_to_fit(lines, plan)
 
   for edit line in lines { line.key = plan.new_key(line.key) }

@@ -1,22 +1,13 @@
 import findingaid { Key, Level, Move, Plan, Range, RunItem, first_keys, insert, pack, place_run }
-
-fn box(number: Int) -> Key { pack([7, 2, 1, number]) }
-
-fn folder(box_number: Int, number: Int) -> Key { pack([7, 2, 1, box_number, number]) }
+import ./helpers { each_parent, expect_even_gaps }
+import ./samples { box, folder, new_items, parent_at, parent_places }
 
 fn moved_boxes(numbers: [Int]) -> List<RunItem> {
   numbers.map(number => RunItem.existing(box(number)))
 }
 
-fn new_items(count: Size) -> List<RunItem> { List.filled(count, RunItem.new) }
-
 fn place_boxes(numbers: [Int], at: Int, run: [RunItem]) -> Plan {
   place_run(pack([7, 2, 1]), numbers.map(box), at, run)
-}
-
-fn expect_even_gaps(numbers: [Int]) {
-  gaps = List.filled_by(numbers.size - 1, index => numbers[index + 1] - numbers[index]).sorted()
-  expect gaps[0] >= 1 and gaps[gaps.size - 1] - gaps[0] <= 1
 }
 
 test "200 new boxes go evenly among 100, and no stored key changes" {
@@ -36,7 +27,7 @@ test "a run with no siblings gets the keys of first children" {
   expect place_run(pack([9]), [], 0, new_items(3)).keys
     == [pack([9, 262_144]), pack([9, 524_288]), pack([9, 786_432])]
 
-  parent = each(none, some(pack([7])), some(pack([7, 2])), some(pack([7, 2, 1])), some(box(1)))
+  parent = each_parent()
   count = each(0, 1, 21)
   expect place_run(parent, [], 0, new_items(count)).keys == first_keys(parent, count)
 }
@@ -56,7 +47,7 @@ type Gaps = List<Gap> where it.size <= 40
 
 // Returns siblings at each level in turn, crowded at the front or at the back of their parent.
 fn crowded_family(gaps: Gaps) -> (Key?, Level, List<Key>) {
-  above = each(List<Int>(), [7], [7, 2], [7, 2, 1], [7, 2, 1, 14])
+  above = each(parent_places)
   level = Level.all[above.size]
   is_at_the_back = each(false, true)
   var siblings = List<Key>(), offset = 0
@@ -67,7 +58,7 @@ fn crowded_family(gaps: Gaps) -> (Key?, Level, List<Key>) {
     )
   }
 
-  (pack(above + [1]).parent(), level, siblings.sorted())
+  (parent_at(above), level, siblings.sorted())
 }
 
 test "a run of one new component gives the keys that an insertion gives" (gaps: Gaps, pick: u8) {
