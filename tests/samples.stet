@@ -1,6 +1,6 @@
 // Builds finding aids for the tests. It's a plain module so that the scripts in test/ and slow/ can
 // import it too.
-import findingaid { Key, Move, RunItem, first_keys, insert, pack }
+import findingaid { Insertion, Key, Move, RunItem, first_keys, insert, pack }
 
 // The place of one parent for each level. The collections' is empty.
 pub const parent_places: List<List<Int>> = [[], [7], [7, 2], [7, 2, 1], [7, 2, 1, 14]]
@@ -11,10 +11,16 @@ pub fn parent_at(place: [Int]) -> Key? {
 
 pub fn box(number: Int) -> Key { pack([7, 2, 1, number]) }
 
+pub fn boxes(numbers: [Int]) -> List<Key> { numbers.map(box) }
+
 pub fn folder(box_number: Int, number: Int) -> Key { pack([7, 2, 1, box_number, number]) }
 
 pub fn spaced_boxes(count: Size, step: Int) -> List<Key> {
   List.filled_by(count, index => box((index + 1) * step))
+}
+
+pub fn insert_box(numbers: [Int], at: Int) -> Insertion {
+  insert(pack([7, 2, 1]), boxes(numbers), at)
 }
 
 pub fn new_items(count: Size) -> List<RunItem> { List.filled(count, RunItem.new) }
