@@ -1,6 +1,7 @@
 // Checks the README's averages for insertions among first keys that are close together. It's too
 // slow for test/, so build it with `stet build` and run it by hand.
 import findingaid { first_keys, pack }
+import /tests/move_limits { CloseKeys }
 import /tests/samples { add_sibling }
 
 // Returns how many siblings were moved, for each insertion at the middle.
@@ -12,12 +13,11 @@ fn average_moves(size: Size, insertions: Size) -> Int {
 }
 
 fn main() -> u8 {
-  figures = [(400_000, 500, 35), (400_000, 5000, 87), (600_000, 500, 56), (600_000, 5000, 139)]
-  for (size, insertions, documented) in figures {
-    average = average_moves(size, insertions)
-    Console.print("{insertions} insertions among {size} series averaged {average} moves")
-    if average != documented {
-      Log.line("the README says {documented}")
+  for job in CloseKeys.all {
+    average = average_moves(job.series, job.insertions)
+    Console.print("{job.insertions} insertions among {job.series} series averaged {average} moves")
+    if average != job.average_moved {
+      Log.line("the README says {job.average_moved}")
       return 1
     }
   }

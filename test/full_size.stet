@@ -1,6 +1,7 @@
 // Tries the package on large finding aids, and prints how long each job took.
 import findingaid { Key, RunItem, between, first_keys, insert, pack, place_run }
 import random
+import /tests/move_limits { Promise, Runs, Spot, today_in_a_crowded_collection }
 import /tests/samples { add_sibling, full_tree, new_items, spaced_boxes }
 
 data Wrong { what: Text }
@@ -29,17 +30,6 @@ fn sort_a_million() {
   ensure(read_back == in_order, "the columns sorted out of order, or didn't read back")
 }
 
-// The most siblings that 100 insertions may move on average, which is just over what they do. The
-// README gives these figures.
-table Spot | collections_moved: Int | series_moved: Int | boxes_moved: Int {
-  front    | 0                      | 1200              | 0
-  second   | 800                    | 1200              | 700
-  middle   | 800                    | 1200              | 750
-  back     | 0                      | 1200              | 0
-  anywhere | 10                     | 90                | 50
-}
-
-// Siblings that are moved are rows that a catalog has to rewrite, so this limits their number.
 fn insert_repeatedly(parent: Key?, spot: Spot, moved_per_100: Int) {
   count = 10_000
   started = Clock.monotonic()
@@ -78,7 +68,10 @@ fn crowd_a_collection() {
   var series = first_keys(collection, 600_000), moved = 0
   for _ in 0..20 { moved += add_sibling(collection, edit series, 300_000).size }
   Console.print("20 insertions among 600000 series moved {moved} siblings")
-  ensure(moved <= 300, "insertions in a crowded collection moved too many siblings")
+  ensure(
+    moved <= today_in_a_crowded_collection,
+    "insertions in a crowded collection moved too many siblings",
+  )
 }
 
 // The one free number is at the far end, so every series has to move.
@@ -135,21 +128,22 @@ fn move_a_million() {
 }
 
 // Places runs in the middle of evenly spaced series, and limits the siblings that they renumber.
-fn place_repeatedly(size: Size, runs: Size, run_size: Size, most_moved: Int) {
+fn place_repeatedly(runs: Runs) {
   collection = pack([7])
-  var series = first_keys(collection, size), moved = 0
-  for _ in 0..runs {
+  var series = first_keys(collection, runs.series), moved = 0
+  for _ in 0..runs.count {
     at = series.size / 2
-    plan = place_run(collection, series, at, new_items(run_size))
+    plan = place_run(collection, series, at, new_items(runs.run_size))
     kept = series.map(key => plan.new_key(key))
     series = kept[..at] + plan.keys + kept[at..]
     moved += plan.moves().size
   }
 
-  job = "placing {runs.with_noun("run", "runs")} of {run_size} among {size} series"
+  job =
+    "placing {runs.count.with_noun("run", "runs")} of {runs.run_size} among {runs.series} series"
   Console.print("{job} moved {moved} siblings")
   ensure(series.is_sorted() and Set.of(series).size == series.size, "{job} lost their order")
-  ensure(moved <= most_moved, "{job} moved too many siblings")
+  ensure(moved <= runs.most_moved, "{job} moved too many siblings")
 }
 
 // These numbers are far closer together than first keys would be.
@@ -158,7 +152,10 @@ fn insert_among_tens() {
   var boxes = spaced_boxes(100_000, 10), moved = 0
   for _ in 0..1000 { moved += add_sibling(subseries, edit boxes, 50_000).size }
   Console.print("1000 insertions among 100000 boxes numbered in tens moved {moved} siblings")
-  ensure(moved <= 60_000, "insertions among boxes numbered in tens moved too many siblings")
+  ensure(
+    moved <= Promise.thousand_insertions_among_tens.most_moved,
+    "insertions among boxes numbered in tens moved too many siblings",
+  )
 }
 
 fn place_among_appended_collections() {
@@ -166,7 +163,10 @@ fn place_among_appended_collections() {
   for size in 0..5000 { _ = add_sibling(none, edit collections, size) }
   moved = place_run(none, collections, 2500, new_items(20_000)).moves().size
   Console.print("a run of 20000 among 5000 appended collections moved {moved} siblings")
-  ensure(moved <= 1000, "a run among appended collections moved too many siblings")
+  ensure(
+    moved <= Promise.run_among_appended_collections.most_moved,
+    "a run among appended collections moved too many siblings",
+  )
 }
 
 fn move_the_last_to_the_front_repeatedly() {
@@ -179,7 +179,10 @@ fn move_the_last_to_the_front_repeatedly() {
   }
 
   Console.print("500 moves to the front of 5000 series each renumbered at most {most} siblings")
-  ensure(most <= 2500, "a move to the front renumbered too many siblings")
+  ensure(
+    most <= Promise.each_move_to_the_front.most_moved,
+    "a move to the front renumbered too many siblings",
+  )
 }
 
 fn main() {
@@ -195,10 +198,7 @@ fn main() {
   fill_a_collection()
   rotate_a_full_collection()
   move_a_million()
-  place_repeatedly(100_000, 1, 50, 8)
-  place_repeatedly(100_000, 1, 5000, 1024)
-  place_repeatedly(600_000, 1, 200, 512)
-  place_repeatedly(100, 100, 200, 80_000)
+  for runs in Runs.all { place_repeatedly(runs) }
   insert_among_tens()
   place_among_appended_collections()
   move_the_last_to_the_front_repeatedly()

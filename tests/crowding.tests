@@ -1,5 +1,6 @@
-// Limits how many siblings a renumbering moves, since a catalog has to rewrite all that's in them.
+// Checks how many siblings a renumbering moves. The limits are in move_limits.stet.
 import findingaid { Key, Level, Move, RunItem, pack, place_run }
+import ./move_limits { Promise, promised_per_component, today_at_a_tight_spot }
 import ./samples { add_sibling, box, new_items, parent_at, parent_places, spaced_boxes }
 
 fn add_box(edit boxes: List<Key>, at: Int) -> List<Move> {
@@ -8,19 +9,22 @@ fn add_box(edit boxes: List<Key>, at: Int) -> List<Move> {
 
 test "six insertions among 100,000 boxes numbered in tens move only nearby ones" {
   var boxes = spaced_boxes(100_000, 10)
-  for _ in 0..6 { expect add_box(edit boxes, 50_000).size <= 300 }
+  for placed in 1..=6 {
+    expect add_box(edit boxes, 50_000).size <= promised_per_component * placed
+  }
+
   expect boxes.first() == box(10) and boxes.last() == box(1_000_000)
 }
 
 test "a run of 30 among 100,000 boxes numbered in tens moves only nearby ones" {
   plan = place_run(pack([7, 2, 1]), spaced_boxes(100_000, 10), 50_000, new_items(30))
-  expect plan.moves().size <= 200
+  expect plan.moves().size <= Promise.run_of_30_among_tens.most_moved
 }
 
 test "one free number between each two boxes is room enough to move only nearby ones" {
   var boxes = spaced_boxes(1000, 2)
   expect add_box(edit boxes, 500).is_empty() and boxes[500] == box(1001)
-  expect add_box(edit boxes, 500).size <= 100
+  expect add_box(edit boxes, 500).size <= promised_per_component * 2
 }
 
 test "an insertion succeeds where no nearby number is free" {
@@ -69,7 +73,7 @@ test "among evenly spaced siblings, at most 50 move for each component placed at
 
     plan = place_run(parent, children, at, run)
     placed += size
-    expect plan.moves().size - run.count(item => item != :new) <= 50 * placed
+    expect plan.moves().size - run.count(item => item != :new) <= promised_per_component * placed
 
     children = children.map(key => plan.new_key(key))
     for index, item in run {
@@ -104,5 +108,5 @@ test "a tight spot moves few siblings that have room, and the same ones in a lar
     moves.push(add_box(edit boxes, size / 2))
   }
 
-  expect 1 <= moves[0].size <= 50 and moves[1] == moves[0]
+  expect 1 <= moves[0].size <= today_at_a_tight_spot and moves[1] == moves[0]
 }
