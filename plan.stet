@@ -76,6 +76,7 @@ pub fn Plan.new_key(self, key: Key) -> Key fails Problem {
 // Whether key is under a component that's moved, before or after, or among the renumbered siblings.
 pub spec fn Plan.rewrites(self, key: Key) -> Bool { is_moved(@moved, key) or @is_in_the_way(key) }
 
+// Whether key is where a moved component lands, or among the renumbered siblings.
 spec fn Plan.is_in_the_way(self, key: Key) -> Bool {
   if @renumbering is some(renumbering) {
     renumbering.range().has(key)

@@ -17,8 +17,6 @@ fn merge_old_ranges(moves: [Move], ranges: [Range]) -> List<Range> {
 
     vacated = move.from.range()
     while next < ranges.size and ranges[next].last < vacated.first {
-      invariant 0 <= next <= ranges.size and is_merged_up_to(merged, moves, index, ranges, next)
-
       proof merging_a_range(merged, moves, index, ranges, next)
       merged.push(ranges[next])
       next += 1
@@ -80,8 +78,6 @@ proof fn merging_a_range(merged: [Range], moves: [Move], index: Int, ranges: [Ra
   require index < moves.size, next < ranges.size, ranges[next].last < moves[index].from
 
   claim is_merged_up_to(merged + [ranges[next]], moves, index, ranges, next + 1)
-
-  prove merged + [ranges[next]] + ranges[next + 1..] == merged + ranges[next..]
 }
 
 proof fn merging_a_move(merged: [Range], moves: [Move], index: Int, ranges: [Range], next: Int) {
@@ -98,9 +94,6 @@ proof fn merging_a_move(merged: [Range], moves: [Move], index: Int, ranges: [Ran
   }
 
   prove every i in index + 1..moves.size { vacated.last < moves[i].from }
-  prove every key: Key {
-    is_moved(moves[..index + 1], key) == (is_moved(moves[..index], key) or vacated.has(key))
-  }
 
   if next == ranges.size or vacated.last < ranges[next].first {
     prove are_apart(merged + [vacated] + ranges[next..])
@@ -110,9 +103,6 @@ proof fn merging_a_move(merged: [Range], moves: [Move], index: Int, ranges: [Ran
     }
   } else {
     prove vacated.is_inside_or_apart_from(ranges[next])
-    prove every key: Key {
-      if vacated.has(key) { covers(ranges, key) }
-    }
   }
 }
 

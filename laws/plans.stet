@@ -231,11 +231,7 @@ pub proof fn a_plan_refuses_just_the_strays_in_its_way(plan: Plan, call: Call, s
     prove every key in plan.keys {
       if key.range().has(stray) { renumbering.range().has(stray) }
     }
-  } else {
-    prove is_in_the_way == any move in plan.moved { move.to.range().has(stray) }
   }
-
-  prove plan.rewrites(stray) == is_in_the_way
 }
 
 // What a plan lists is all that it does. It refuses just the other keys that are in its ranges.
